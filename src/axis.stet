@@ -29,8 +29,11 @@ pub fn Axis.covering(extent: Interval, width: Width) -> Axis {
   Axis { start: extent.earliest - spare / 2, step, width }
 }
 
+// The first time that a column holds.
+pub fn Axis.start_of(self, column: Int) -> i128 { @start + i128(@step) * column }
+
 // The first time after the last column.
-pub fn Axis.end(self) -> i128 { @start + i128(@step) * @width }
+pub fn Axis.end(self) -> i128 { @start_of(@width) }
 
 pub fn Axis.covers(self, interval: Interval) -> Bool {
   @start <= interval.earliest and interval.latest < @end()
