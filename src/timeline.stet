@@ -1,0 +1,56 @@
+// Each service's events, with the services in the order in which they were first named.
+import ./times { Interval }
+
+// A Map keeps its keys in the order they were added, and that's the order of the lanes.
+pub type Timeline { pub readonly lanes: Map<Text, List<Interval>> }
+
+pub fn Timeline.new() -> Timeline {
+  claim result.lanes.is_empty()
+
+  Timeline { lanes: Map() }
+}
+
+// A new service goes last, and one that's named again moves nothing.
+spec fn is_order_kept(before: [Text], service: Str, after: [Text]) -> Bool {
+  if before.has(service) { after == before } else { after == before + [service] }
+}
+
+// Gives a service a lane, unless it has one.
+pub fn Timeline.name_service(edit self, service: Text) {
+  claim is_order_kept((old @lanes).keys(), service, @lanes.keys())
+  claim every name, events in @lanes { events == ((old @lanes).get(name) else []) }
+
+  if not @lanes.has(service) { @lanes[service] = [] }
+}
+
+pub fn Timeline.add(edit self, service: Text, event: Interval) {
+  claim is_order_kept((old @lanes).keys(), service, @lanes.keys())
+  claim @lanes.get(service) == ((old @lanes).get(service) else []) + [event]
+  claim every other: Text {
+    other == service or @lanes.get(other) == (old @lanes).get(other)
+  }
+
+  @lanes.get_or_insert(service, []).push(event)
+}
+
+// Returns the shortest interval that holds every event, or none if there are no events.
+pub fn Timeline.extent(self) -> Interval? {
+  claim every _, events in @lanes {
+    every event in events {
+      result is some(all) and all.earliest <= event.earliest and event.latest <= all.latest
+    }
+  }
+
+  var extent: Interval? = none
+  for _, events in @lanes {
+    for event in events {
+      so_far = extent else event
+      extent = Interval {
+        earliest: min(so_far.earliest, event.earliest),
+        latest: max(so_far.latest, event.latest),
+      }
+    }
+  }
+
+  extent
+}
