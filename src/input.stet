@@ -1,0 +1,82 @@
+// Reads events from CSV, which has the columns service, earliest and latest, and maybe others.
+import csv
+import unicode
+import ./timeline { Timeline }
+import ./times { Interval, Time }
+
+// What's wrong with the input, and on which line.
+pub data Mistake { line: Int, problem: Problem }
+
+pub type Problem =
+  | not_utf8
+  | bad_csv(csv.ErrorKind)
+  | missing_column(Column)
+  | blank_service
+  | bad_time(Column)
+  | backward
+
+pub type Column = service | earliest | latest
+
+pub fn Problem.message(self) -> Text {
+  match self {
+    :not_utf8 => "the text isn't UTF-8"
+    :bad_csv(kind) => "{kind.message()}"
+    :missing_column(column) => "the header has no column named {column.name}"
+    :blank_service => "the service has no name"
+    :bad_time(column) => "{column.name} isn't a time such as 2027-01-07T14:03:20.5Z"
+    :backward => "earliest is after latest"
+  }
+}
+
+// Returns a service's name without the spaces around it, or none if that leaves nothing.
+pub fn service_name(text: Str) -> Text? {
+  name = unicode.trim(text)
+  if name.is_empty() { none } else { name }
+}
+
+// Adds an event for each row, or fails with the first Mistake. An empty file has no events.
+pub fn read_into(edit timeline: Timeline, bytes: [u8]) {
+  text = bytes.utf8() else fail Mistake { line: first_line_not_utf8(bytes), problem: :not_utf8 }
+  if text.is_blank() { return }
+
+  read_rows(edit timeline, text) catch csv.ParseError(e) {
+    fail Mistake { line: e.line, problem: :bad_csv(e.kind) }
+  }
+}
+
+fn first_line_not_utf8(bytes: [u8]) -> Int {
+  var number = 1
+  for line in bytes.split('\n') {
+    if line.utf8() is none { break }
+    number += 1
+  }
+
+  number
+}
+
+fn read_rows(edit timeline: Timeline, text: Str) {
+  var rows = csv.named_reader(text, ',')
+  rows.rename_columns(name => name.trim().lower_ascii())
+  if Column.all.first_where(column => not rows.names.has(column.name)) is some(column) {
+    fail mistake(rows, :missing_column(column))
+  }
+
+  while rows.next() {
+    service = service_name(cell(rows, :service)) else fail mistake(rows, :blank_service)
+    (earliest, latest) = (time_in(rows, :earliest), time_in(rows, :latest))
+    if earliest > latest { fail mistake(rows, :backward) }
+    timeline.add(service, Interval { earliest, latest })
+  }
+}
+
+fn cell(rows: csv.Reader, column: Column) -> Str {
+  rows.get(column.name) else panic("the header has every column")
+}
+
+fn time_in(rows: csv.Reader, column: Column) -> Time {
+  times.parse(cell(rows, column).trim()) else fail mistake(rows, :bad_time(column))
+}
+
+fn mistake(rows: csv.Reader, take problem: Problem) -> Mistake {
+  Mistake { line: rows.line, problem }
+}

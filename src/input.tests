@@ -1,0 +1,52 @@
+const header = "service,earliest,latest\n"
+const one = "1970-01-01T00:00:01Z"
+const two = "1970-01-01T00:00:02Z"
+
+fn read(bytes: [u8]) -> Timeline {
+  var timeline = Timeline.new()
+  read_into(edit timeline, bytes)
+  timeline
+}
+
+fn seconds(earliest: u8, latest: u8) -> Interval {
+  Interval { earliest: Int(earliest) * times.second, latest: Int(latest) * times.second }
+}
+
+test "each row is an event, even one that repeats another" {
+  timeline = read("{header}web,{two},{two}\napi,{one},{two}\nweb,{two},{two}")
+  expect timeline.lanes.keys() == ["web", "api"]
+  expect timeline.lanes["web"] == [seconds(2, 2), seconds(2, 2)]
+  expect timeline.lanes["api"] == [seconds(1, 2)]
+}
+
+test "a spreadsheet's export is read by the names of its columns" {
+  timeline =
+    read("\u{feff}Latest, Note, SERVICE, Earliest\r\n\r\n{two} ,\"a,\nb\", web , {one}\r\n")
+  expect timeline.lanes.keys() == ["web"]
+  expect timeline.lanes["web"] == [seconds(1, 2)]
+}
+
+expect read(each("", "\n", header)).lanes.is_empty()
+
+test "each mistake is reported with its line" {
+  good = "{header}web,{one},{two}\n"
+  expect read("service,latest\n") fails Mistake { line: 1, problem: :missing_column(:earliest) }
+  expect read("\n\nweb,{one},{two}") fails Mistake { line: 3, problem: :missing_column(:service) }
+  expect read("{good} ,{one},{two}") fails Mistake { line: 3, problem: :blank_service }
+  expect read("{good}web,noon,{two}") fails Mistake { line: 3, problem: :bad_time(:earliest) }
+  expect read("{good}\nweb,{one},") fails Mistake { line: 4, problem: :bad_time(:latest) }
+  expect read("{good}web,{two},{one}") fails Mistake { line: 3, problem: :backward }
+  expect read("{good}web,{one}") fails Mistake { line: 3, problem: :bad_csv(:wrong_cell_count) }
+  expect read(concat([good, [0xff], "\n"])) fails Mistake { line: 3, problem: :not_utf8 }
+}
+
+test "a damaged row is read or refused, and never skipped" (position: u16, new_byte: u8) {
+  var row = copy "web,{one},{two}".bytes
+  row[Int(position) % row.size] = new_byte
+  timeline = read(concat([header, row])) catch mistake {
+    expect mistake.line == 2
+    return
+  }
+
+  expect timeline.lanes.values().sum(events => events.size) == 1
+}
