@@ -1,0 +1,20 @@
+// A rectangle of pixels to draw on.
+import ./palette { Pixel }
+
+// `bytes` has three for each pixel, in rows from the top, as a PPM file does.
+pub type Canvas { pub readonly width: Int, pub readonly height: Int, pub readonly bytes: List<u8> }
+
+pub fn Canvas.new(width: Int, height: Int) -> Canvas {
+  Canvas { width, height, bytes: List.filled_by(width * height * 3, at => palette.page[at % 3]) }
+}
+
+// Nothing is clipped, since drawing past an edge would be a bug in the layout.
+pub fn Canvas.fill(edit self, left: Int, top: Int, width: Int, height: Int, color: Pixel) {
+  require 0 <= left <= @width - width and 0 <= top <= @height - height
+
+  for y in top..top + height {
+    for x in left..left + width {
+      for channel, value in color { @bytes[(y * @width + x) * 3 + channel] = value }
+    }
+  }
+}

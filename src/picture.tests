@@ -1,0 +1,62 @@
+import ./palette { Pixel }
+import ./timeline { Timeline }
+import ./times { Interval }
+
+// A picture that's been read back from its PPM file.
+data Image { width: Int, height: Int, bytes: List<u8> }
+
+fn Image.of(plot: Plot) -> Image {
+  var file = List<u8>()
+  write_ppm(plot, bytes => file.extend(bytes))
+  [magic, size, depth, ..] = file.split('\n').list() else panic("a header has three lines")
+  [width, height] = size.words().filter_map(word => word.to_int()) else panic("two numbers")
+  expect magic == "P6".bytes and depth == "255".bytes
+
+  bytes = file[magic.size + size.size + depth.size + 3..]
+  expect bytes.size == width * height * 3
+  Image { width, height, bytes }
+}
+
+fn Image.pixel(self, x: Int, y: Int) -> Pixel {
+  at = (y * @width + x) * 3
+  [@bytes[at], @bytes[at + 1], @bytes[at + 2]]
+}
+
+fn plot_of(events: [(Str, Interval)]) -> Plot {
+  var timeline = Timeline.new()
+  for (service, event) in events { timeline.add(service, event) }
+  Plot.of(timeline, 600) else panic("there are events")
+}
+
+// Returns the columns of the axis that aren't `blank`, in one row of a lane.
+fn marked_columns(plot: Plot, lane: Int, row: Int, blank: Pixel) -> List<Int> {
+  (image, left) = (Image.of(plot), Layout.of(plot).left)
+  columns = List.filled_by(plot.axis.width, column => column)
+  columns.filter(column => image.pixel(left + column, lane * lane_height + row) != blank)
+}
+
+// These span 575 nanoseconds, so each column holds one, and time 0 is in column 12.
+fn two_lanes() -> Plot {
+  plot_of([
+    ("web", Interval { earliest: 575, latest: 575 }),
+    ("api", Interval { earliest: 0, latest: 199 }),
+    ("api", Interval { earliest: 100, latest: 100 }),
+  ])
+}
+
+test "an exact event is a tick one pixel wide, in its own lane" {
+  row = each(band_top, band_top + band_height - 1)
+  expect marked_columns(two_lanes(), 0, row, palette.blank_lane) == [587]
+}
+
+test "only a tick reaches past the band, even in a smear" {
+  row = each(band_top - tick_overhang, band_top + band_height + tick_overhang - 1)
+  expect marked_columns(two_lanes(), 0, row, palette.page) == [587]
+  expect marked_columns(two_lanes(), 1, row, palette.page) == [112]
+}
+
+test "a smear colors most of its interval, and nothing outside it" {
+  columns = marked_columns(two_lanes(), 1, band_top, palette.blank_lane)
+  expect columns.all(column => 12 <= column <= 211)
+  expect columns.size >= 190
+}

@@ -1,0 +1,32 @@
+// Lays a timeline's events on one axis, as ink.
+import ./axis { Axis, Width }
+import ./ink
+import ./timeline { Timeline }
+import ./times { Interval }
+
+// Both lists have the units of ink in each column. `exact_ink` is the part from exact events.
+pub data Lane { service: Text, ink: List<Int>, exact_ink: List<Int> }
+
+pub data Plot { axis: Axis, lanes: List<Lane> }
+
+// Returns none if the timeline has no events, since there's then no time for an axis to show.
+pub fn Plot.of(timeline: Timeline, width: Width) -> Plot? {
+  extent = try timeline.extent()
+  axis = Axis.covering(extent, width)
+  Plot { axis, lanes: timeline.lanes.map((service, events) => Lane.of(axis, service, events)) }
+}
+
+fn Lane.of(axis: Axis, service: Text, events: [Interval]) -> Lane {
+  exact_events = events.filter(event => event.is_exact())
+  Lane { service, ink: ink.of_events(axis, events), exact_ink: ink.of_events(axis, exact_events) }
+}
+
+// The most ink that any lane has in one column.
+pub fn Plot.fullest_column(self) -> Int {
+  var fullest = 0
+  for lane in @lanes {
+    for units in lane.ink { fullest = max(fullest, units) }
+  }
+
+  fullest
+}
