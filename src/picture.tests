@@ -60,3 +60,25 @@ test "a smear colors most of its interval, and nothing outside it" {
   expect columns.all(column => 12 <= column <= 211)
   expect columns.size >= 190
 }
+
+// Whether the image has this text, with its top left corner here.
+fn Image.shows(self, left: Int, top: Int, text: Str) -> Bool {
+  var wanted = Canvas.new(text_width(text), text_height)
+  wanted.write(0, 0, text, palette.text)
+  var found = List<u8>()
+  for y in top..top + text_height {
+    start = (y * @width + left) * 3
+    found.extend(@bytes[start..start + wanted.width * 3])
+  }
+
+  found == wanted.bytes
+}
+
+test "each lane has its service's whole name beside it" {
+  names = ["web", "a-service-with-a-rather-long-name", "支付"]
+  plot = plot_of(names.map(name => (name, Interval { earliest: 0, latest: 9 })))
+  (image, right) = (Image.of(plot), Layout.of(plot).left - label_gap)
+  for lane, name in names {
+    expect image.shows(right - text_width(name), lane * lane_height + 21, name)
+  }
+}
