@@ -26,6 +26,10 @@ pub fn Canvas.fill(edit self, left: Int, top: Int, width: Int, height: Int, colo
 
 pub fn text_width(text: Str) -> Int { font.drawable(text).size * font.glyph_width * dot }
 
+pub fn Canvas.write_centered(edit self, center: Int, top: Int, text: Str, color: Pixel) {
+  @write(center - text_width(text) / 2, top, text, color)
+}
+
 pub fn Canvas.write(edit self, left: Int, top: Int, text: Str, color: Pixel) {
   for index, character in font.drawable(text).bytes {
     glyph_left = left + index * font.glyph_width * dot

@@ -18,6 +18,7 @@ const ramp = [
 
 pub const page: Pixel = [255, 255, 255]
 pub const text: Pixel = [52, 56, 68]
+pub const guide: Pixel = [176, 178, 186]
 pub const blank_lane = to_pixel(ramp[0])
 
 // A logarithmic scale, since a tick may be thousands of times as dense as the smear beside it.

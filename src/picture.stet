@@ -1,5 +1,6 @@
 // Draws a plot as a PPM image.
 import ./canvas { Canvas, text_height, text_width }
+import ./marks { Mark }
 import ./palette { Scale }
 import ./plot { Lane, Plot }
 
@@ -11,30 +12,52 @@ const band_height = 36
 const tick_overhang = 7
 const lane_height = 60
 const band_top = (lane_height - band_height) / 2
+const mark_height = 8
+const line_height = text_height + 4
+const axis_height = mark_height + 4 + 2 * line_height + 8
 
-// Where the axis is in the picture, and how wide the whole picture is.
-data Layout { left: Int, width: Int }
+// Where the axis is in the picture, how wide the whole picture is, and which times are marked.
+data Layout { left: Int, width: Int, marks: List<Mark> }
 
 fn Layout.of(plot: Plot) -> Layout {
   var widest_name = 0
   for lane in plot.lanes { widest_name = max(widest_name, text_width(lane.service)) }
 
-  left = margin + widest_name + label_gap
-  Layout { left, width: left + plot.axis.width + margin }
+  // A time's label is centered on its mark, and so may stick out past either end of the axis.
+  time_marks = marks.along(plot.axis)
+  var before = widest_name + label_gap, after = 0
+  for mark in time_marks {
+    for line in mark.label {
+      before = max(before, text_width(line) / 2 - mark.column)
+      after = max(after, mark.column + text_width(line) / 2 - plot.axis.width)
+    }
+  }
+
+  left = margin + before
+  Layout { left, width: left + plot.axis.width + after + margin, marks: time_marks }
 }
 
 // Passes `add` the image a strip at a time, so that it's never all in memory.
 pub fn write_ppm<E>(plot: Plot, add: fn([u8]) fails E) {
   layout = Layout.of(plot)
   scale = Scale.new(plot.axis.width, plot.fullest_column())
-  add("P6\n{layout.width} {plot.lanes.size * lane_height}\n255\n")
+  add("P6\n{layout.width} {plot.lanes.size * lane_height + axis_height}\n255\n")
   for lane in plot.lanes { add(draw_lane(layout, scale, lane).bytes) }
+  add(draw_axis(layout, plot.axis.width).bytes)
 }
 
 fn draw_lane(layout: Layout, scale: Scale, lane: Lane) -> Canvas {
   var canvas = Canvas.new(layout.width, lane_height)
   name_left = layout.left - label_gap - text_width(lane.service)
   canvas.write(name_left, (lane_height - text_height) / 2, lane.service, palette.text)
+
+  // Guides are only drawn between the lanes, where they can't be taken for ink.
+  guide_height = band_top - tick_overhang - 1
+  for mark in layout.marks {
+    for top in [0, lane_height - guide_height] {
+      canvas.fill(layout.left + mark.column, top, 1, guide_height, palette.guide)
+    }
+  }
 
   for column, units in lane.ink {
     x = layout.left + column
@@ -44,6 +67,20 @@ fn draw_lane(layout: Layout, scale: Scale, lane: Lane) -> Canvas {
     }
 
     canvas.fill(x, band_top, 1, band_height, scale.color(units))
+  }
+
+  canvas
+}
+
+fn draw_axis(layout: Layout, axis_width: Int) -> Canvas {
+  var canvas = Canvas.new(layout.width, axis_height)
+  canvas.fill(layout.left, 0, axis_width, 1, palette.text)
+  for mark in layout.marks {
+    x = layout.left + mark.column
+    canvas.fill(x, 0, 1, mark_height, palette.text)
+    for index, line in mark.label {
+      canvas.write_centered(x, mark_height + 4 + index * line_height, line, palette.text)
+    }
   }
 
   canvas

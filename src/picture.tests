@@ -82,3 +82,20 @@ test "each lane has its service's whole name beside it" {
     expect image.shows(right - text_width(name), lane * lane_height + 21, name)
   }
 }
+
+test "an exact event at a round time is right above that time's mark" {
+  plot = plot_of([
+    ("web", Interval { earliest: 10 * times.second, latest: 10 * times.second }),
+    ("api", Interval { earliest: 0, latest: 30 * times.second }),
+  ])
+
+  [tick] = marked_columns(plot, 0, band_top, palette.blank_lane) else panic("one tick")
+  (image, x) = (Image.of(plot), Layout.of(plot).left + tick)
+  expect image.pixel(x, 2 * lane_height + mark_height - 1) == palette.text
+  expect image.shows(x - 48, 2 * lane_height + mark_height + 4, "00:00:10")
+}
+
+test "any names and times fit in the picture" (first: (Text, Interval), second: (Text, Interval)) {
+  plot = plot_of([(first.0, first.1), (second.0, second.1)])
+  expect Image.of(plot).width > plot.axis.width
+}
