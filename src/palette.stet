@@ -38,11 +38,12 @@ pub fn Scale.color(self, units: Int) -> Pixel {
 }
 
 // Goes from 0 for no ink to 1 at the peak.
-fn Scale.darkness(self, units: Int) -> F32 {
+pub fn Scale.darkness(self, units: Int) -> F32 {
   ln(1 + F32(units) / F32(@faint)) / ln(1 + F32(@peak) / F32(@faint))
 }
 
-fn shade(darkness: F32) -> Pixel {
+// Returns the color for a darkness from 0 to 1.
+pub fn shade(darkness: F32) -> Pixel {
   position = darkness * F32(ramp.size - 1)
   below = position.to_int_clamped(0, ramp.size - 2)
   to_pixel(ramp[below].mix(ramp[below + 1], position - F32(below)))

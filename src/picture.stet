@@ -1,5 +1,6 @@
 // Draws a plot as a PPM image.
 import ./canvas { Canvas, text_height, text_width }
+import ./legend
 import ./marks { Mark }
 import ./palette { Scale }
 import ./plot { Lane, Plot }
@@ -8,13 +9,14 @@ import ./plot { Lane, Plot }
 // sides, so that it stands out even in a dark smear.
 const margin = 16
 const label_gap = 10
+const title_height = 2 * margin + text_height
 const band_height = 36
 const tick_overhang = 7
 const lane_height = 60
 const band_top = (lane_height - band_height) / 2
 const mark_height = 8
 const line_height = text_height + 4
-const axis_height = mark_height + 4 + 2 * line_height + 8
+const axis_height = mark_height + 4 + 2 * line_height + margin
 
 // Where the axis is in the picture, how wide the whole picture is, and which times are marked.
 data Layout { left: Int, width: Int, marks: List<Mark> }
@@ -41,9 +43,19 @@ fn Layout.of(plot: Plot) -> Layout {
 pub fn write_ppm<E>(plot: Plot, add: fn([u8]) fails E) {
   layout = Layout.of(plot)
   scale = Scale.new(plot.axis.width, plot.fullest_column())
-  add("P6\n{layout.width} {plot.lanes.size * lane_height + axis_height}\n255\n")
+  height = title_height + plot.lanes.size * lane_height + axis_height + legend.height
+  add("P6\n{layout.width} {height}\n255\n")
+  add(draw_title(layout, plot.event_count()).bytes)
   for lane in plot.lanes { add(draw_lane(layout, scale, lane).bytes) }
   add(draw_axis(layout, plot.axis.width).bytes)
+  add(legend.draw(layout.width, layout.left, scale).bytes)
+}
+
+fn draw_title(layout: Layout, event_count: Int) -> Canvas {
+  var canvas = Canvas.new(layout.width, title_height)
+  title = "{event_count.with_noun("event", "events")}, with times in UTC"
+  canvas.write(layout.left, margin, title, palette.text)
+  canvas
 }
 
 fn draw_lane(layout: Layout, scale: Scale, lane: Lane) -> Canvas {

@@ -28,11 +28,13 @@ fn plot_of(events: [(Str, Interval)]) -> Plot {
   Plot.of(timeline, 600) else panic("there are events")
 }
 
+fn top_of(lane: Int) -> Int { title_height + lane * lane_height }
+
 // Returns the columns of the axis that aren't `blank`, in one row of a lane.
 fn marked_columns(plot: Plot, lane: Int, row: Int, blank: Pixel) -> List<Int> {
   (image, left) = (Image.of(plot), Layout.of(plot).left)
   columns = List.filled_by(plot.axis.width, column => column)
-  columns.filter(column => image.pixel(left + column, lane * lane_height + row) != blank)
+  columns.filter(column => image.pixel(left + column, top_of(lane) + row) != blank)
 }
 
 // These span 575 nanoseconds, so each column holds one, and time 0 is in column 12.
@@ -79,7 +81,7 @@ test "each lane has its service's whole name beside it" {
   plot = plot_of(names.map(name => (name, Interval { earliest: 0, latest: 9 })))
   (image, right) = (Image.of(plot), Layout.of(plot).left - label_gap)
   for lane, name in names {
-    expect image.shows(right - text_width(name), lane * lane_height + 21, name)
+    expect image.shows(right - text_width(name), top_of(lane) + 21, name)
   }
 }
 
@@ -91,11 +93,16 @@ test "an exact event at a round time is right above that time's mark" {
 
   [tick] = marked_columns(plot, 0, band_top, palette.blank_lane) else panic("one tick")
   (image, x) = (Image.of(plot), Layout.of(plot).left + tick)
-  expect image.pixel(x, 2 * lane_height + mark_height - 1) == palette.text
-  expect image.shows(x - 48, 2 * lane_height + mark_height + 4, "00:00:10")
+  expect image.pixel(x, top_of(2) + mark_height - 1) == palette.text
+  expect image.shows(x - 48, top_of(2) + mark_height + 4, "00:00:10")
 }
 
 test "any names and times fit in the picture" (first: (Text, Interval), second: (Text, Interval)) {
   plot = plot_of([(first.0, first.1), (second.0, second.1)])
   expect Image.of(plot).width > plot.axis.width
+}
+
+test "the title counts the events" {
+  plot = two_lanes()
+  expect Image.of(plot).shows(Layout.of(plot).left, margin, "3 events, with times in UTC")
 }

@@ -30,3 +30,6 @@ pub fn Plot.fullest_column(self) -> Int {
 
   fullest
 }
+
+// The number of events, as measured by their ink.
+pub fn Plot.event_count(self) -> Int { @lanes.sum(lane => lane.ink.sum()) / ink.per_event }
