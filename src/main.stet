@@ -12,10 +12,13 @@ import ./timeline { Timeline }
 // service, earliest and latest. With no FILE, it reads standard input.
 data Options {
   files: List<cli.File>,
+  out: cli.File?,       // save the picture here, instead of printing it
   width: Width = 1200,  // the width of the time axis, in pixels
 }
 
-Options is cli.Cli { files as "FILE", width as "-w --width PIXELS" }
+Options is cli.Cli {
+  files as "FILE", out as "-o --out FILE", width as "-w --width PIXELS"
+}
 
 // Why a run stopped, in words for the user.
 data Failure { exit_code: u8, message: Text }
@@ -37,14 +40,36 @@ fn read_events(edit timeline: Timeline, file: cli.File?) {
   }
 }
 
+// The picture mustn't replace a log, or fill a terminal with raw bytes.
+fn check_destination(options: Options) {
+  if options.out is some(out) {
+    for file in options.files {
+      is_input = io.is_same_file(file.path(), out.path()) catch e {
+        fail Failure { exit_code: cannot_start, message: "{e}" }
+      }
+
+      if is_input {
+        fail Failure { exit_code: cannot_start, message: "--out is one of the inputs" }
+      }
+    }
+  } else if Terminal.is_terminal(:output) {
+    fail Failure {
+      exit_code: cannot_start,
+      message: "use --out, or redirect the picture to a file",
+    }
+  }
+}
+
 fn run(options: Options) {
+  check_destination(options)
+
   var timeline = Timeline.new()
   if options.files.is_empty() { read_events(edit timeline, none) }
   for file in options.files { read_events(edit timeline, file) }
 
   plot = Plot.of(timeline, options.width)
     else fail Failure { exit_code: bad_input, message: "there are no events to draw" }
-  io.with_stdout(add => picture.write_ppm(plot, add)) catch e {
+  io.save_or_print(options.out?.path(), add => picture.write_ppm(plot, add)) catch e {
     fail Failure { exit_code: output_lost, message: "couldn't write the picture: {e}" }
   }
 }

@@ -1,5 +1,5 @@
 // These tests run the real main on a simulated machine.
-import server/scenarios { CommandResult, run_command, start_command }
+import server/scenarios { CommandResult, read_file, read_file_bytes, run_command, start_command }
 
 const header = "service,earliest,latest\n"
 const web_row = "web,2027-01-07T14:00:05Z,2027-01-07T14:00:05Z\n"
@@ -21,6 +21,37 @@ fn with_tool(scene: fn()) {
 
 fn refusal(exit_code: Int, message: Str) -> CommandResult {
   CommandResult { exit_code, stderr: "timeline: {message}\n" }
+}
+
+// Runs a command that should succeed, and returns the picture that it saves.
+fn picture_from(arguments: Str, input: Str = "") -> List<u8> {
+  expect run_command("{arguments} --out out.ppm", input: input) == CommandResult {}
+  read_file_bytes("out.ppm") else panic("the picture was saved")
+}
+
+test "several files are read as one, in the order they're given" with scenarios {
+  with_tool(() => {
+    web_first = picture_from("web.csv api.csv")
+    expect web_first == picture_from("", input: header + web_row + api_row)
+    expect web_first != picture_from("api.csv web.csv")
+  })
+}
+
+test "a refused run leaves the last picture alone" with scenarios {
+  with_tool(() => {
+    before = picture_from("web.csv")
+    expect run_command("bad.csv -o out.ppm").exit_code == 1
+    expect read_file_bytes("out.ppm") == before
+  })
+}
+
+test "the picture doesn't go over an input, or to a terminal" with scenarios {
+  with_tool(() => {
+    expect run_command("api.csv web.csv -o ./web.csv") == refusal(2, "--out is one of the inputs")
+    expect read_file("web.csv") == header + web_row
+    expect run_command("web.csv", has_terminal: true)
+      == refusal(2, "use --out, or redirect the picture to a file")
+  })
 }
 
 test "input that can't be drawn gives a message, and no picture" with scenarios {

@@ -31,6 +31,12 @@ mv out from_file.ppm
 expect_exit 0 "$PROGRAM" < events.csv
 cmp from_file.ppm out
 
+expect_exit 0 "$PROGRAM" events.csv --out saved.ppm
+cmp from_file.ppm saved.ppm
+
+expect_exit 3 "$PROGRAM" events.csv --out missing/saved.ppm
+expect_text err "couldn't write the picture"
+
 expect_exit 2 "$PROGRAM" missing
 expect_text err 'no such file or folder'
 
