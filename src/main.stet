@@ -12,12 +12,16 @@ import ./timeline { Timeline }
 // service, earliest and latest. With no FILE, it reads standard input.
 data Options {
   files: List<cli.File>,
+  lanes: List<Text>,    // put this service's lane next, ahead of those in the input
   out: cli.File?,       // save the picture here, instead of printing it
   width: Width = 1200,  // the width of the time axis, in pixels
 }
 
 Options is cli.Cli {
-  files as "FILE", out as "-o --out FILE", width as "-w --width PIXELS"
+  files as "FILE",
+  lanes as "-l --lane SERVICE",
+  out as "-o --out FILE",
+  width as "-w --width PIXELS"
 }
 
 // Why a run stopped, in words for the user.
@@ -64,6 +68,12 @@ fn run(options: Options) {
   check_destination(options)
 
   var timeline = Timeline.new()
+  for lane in options.lanes {
+    service = input.service_name(lane)
+      else fail Failure { exit_code: cannot_start, message: "--lane needs a service's name" }
+    timeline.name_service(service)
+  }
+
   if options.files.is_empty() { read_events(edit timeline, none) }
   for file in options.files { read_events(edit timeline, file) }
 

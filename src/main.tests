@@ -37,6 +37,15 @@ test "several files are read as one, in the order they're given" with scenarios 
   })
 }
 
+test "--lane fixes the order, whatever order the events arrive in" with scenarios {
+  with_tool(() => {
+    web_first = picture_from("web.csv api.csv")
+    expect picture_from("--lane web api.csv web.csv") == web_first
+    expect picture_from("-l web -l api -l web", input: header + api_row + web_row) == web_first
+    expect run_command("--lane ' ' web.csv") == refusal(2, "--lane needs a service's name")
+  })
+}
+
 test "a refused run leaves the last picture alone" with scenarios {
   with_tool(() => {
     before = picture_from("web.csv")

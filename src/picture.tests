@@ -106,3 +106,12 @@ test "the title counts the events" {
   plot = two_lanes()
   expect Image.of(plot).shows(Layout.of(plot).left, margin, "3 events, with times in UTC")
 }
+
+test "a service that's named but has no events gets a blank lane" {
+  var timeline = Timeline.new()
+  timeline.name_service("quiet")
+  timeline.add("web", Interval { earliest: 0, latest: 0 })
+  plot = Plot.of(timeline, 600) else panic("there's an event")
+  expect marked_columns(plot, 0, band_top, palette.blank_lane) == []
+  expect marked_columns(plot, 1, band_top, palette.blank_lane) == [300]
+}
