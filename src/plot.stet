@@ -11,12 +11,32 @@ pub data Plot { axis: Axis, lanes: List<Lane> }
 
 // Returns none if the timeline has no events, since there's then no time for an axis to show.
 pub fn Plot.of(timeline: Timeline, width: Width) -> Plot? {
+  claim (result is none) == every _, events in timeline.lanes { events.is_empty() }
+  claim if result is some(plot) {
+    plot.lanes.size == timeline.lanes.size and every index, lane in plot.lanes {
+      lane.service == timeline.lanes.key_at(index)
+        and lane.holds(plot.axis, timeline.lanes.value_at(index))
+    }
+  }
+
   extent = try timeline.extent()
   axis = Axis.covering(extent, width)
   Plot { axis, lanes: timeline.lanes.map((service, events) => Lane.of(axis, service, events)) }
 }
 
+// Whether a lane has all the ink of these events, and none where there's no event.
+spec fn Lane.holds(self, axis: Axis, events: [Interval]) -> Bool {
+  @ink.size == axis.width
+    and @ink.sum() == events.size * ink.per_event
+    and every column, units in @ink {
+      units == 0 or any event in events { axis.overlaps(column, event.earliest, event.latest) }
+    }
+}
+
 fn Lane.of(axis: Axis, service: Text, events: [Interval]) -> Lane {
+  proved require events.all(event => axis.covers(event))
+  claim result.service == service and result.holds(axis, events)
+
   exact_events = events.filter(event => event.is_exact())
   Lane { service, ink: ink.of_events(axis, events), exact_ink: ink.of_events(axis, exact_events) }
 }

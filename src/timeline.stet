@@ -35,6 +35,7 @@ pub fn Timeline.add(edit self, service: Text, event: Interval) {
 
 // Returns the shortest interval that holds every event, or none if there are no events.
 pub fn Timeline.extent(self) -> Interval? {
+  claim (result is none) == every _, events in @lanes { events.is_empty() }
   claim every _, events in @lanes {
     every event in events {
       result is some(all) and all.earliest <= event.earliest and event.latest <= all.latest
