@@ -31,9 +31,29 @@ const bad_input = 1
 const cannot_start = 2
 const output_lost = 3
 
-// Reads standard input if there's no file.
-fn read_events(edit timeline: Timeline, file: cli.File?) {
-  bytes = io.reader_or_stdin(file?.path()).read_all() catch e {
+// Opens standard input if there's no file. Returns none for a log that the picture would replace.
+fn open_input(file: cli.File?, out: cli.File?) -> io.Reader? {
+  destination = out else return io.reader_or_stdin(file?.path())
+  if file is some(named) {
+    if io.is_same_file(named.path(), destination.path()) { return none }
+    return io.reader(named.path())
+  }
+
+  // Standard input is a file too, after `< file`.
+  redirected = io.open_stdin() else return io.stdin()
+  if io.stat(destination.path()) is some(existing) and existing.is_same_file(redirected.stat()) {
+    return none
+  }
+
+  redirected.into_reader()
+}
+
+fn read_events(edit timeline: Timeline, file: cli.File?, out: cli.File?) {
+  bytes = {
+    reader = open_input(file, out)
+      else fail Failure { exit_code: cannot_start, message: "--out is one of the inputs" }
+    reader.read_all()
+  } catch io.Error(e) {
     fail Failure { exit_code: cannot_start, message: "{e}" }
   }
 
@@ -44,28 +64,13 @@ fn read_events(edit timeline: Timeline, file: cli.File?) {
   }
 }
 
-// The picture mustn't replace a log, or fill a terminal with raw bytes.
-fn check_destination(options: Options) {
-  if options.out is some(out) {
-    for file in options.files {
-      is_input = io.is_same_file(file.path(), out.path()) catch e {
-        fail Failure { exit_code: cannot_start, message: "{e}" }
-      }
-
-      if is_input {
-        fail Failure { exit_code: cannot_start, message: "--out is one of the inputs" }
-      }
-    }
-  } else if Terminal.is_terminal(:output) {
+fn run(options: Options) {
+  if options.out is none and Terminal.is_terminal(:output) {
     fail Failure {
       exit_code: cannot_start,
       message: "use --out, or redirect the picture to a file",
     }
   }
-}
-
-fn run(options: Options) {
-  check_destination(options)
 
   var timeline = Timeline.new()
   for lane in options.lanes {
@@ -74,8 +79,8 @@ fn run(options: Options) {
     timeline.name_service(service)
   }
 
-  if options.files.is_empty() { read_events(edit timeline, none) }
-  for file in options.files { read_events(edit timeline, file) }
+  if options.files.is_empty() { read_events(edit timeline, none, options.out) }
+  for file in options.files { read_events(edit timeline, file, options.out) }
 
   plot = Plot.of(timeline, options.width)
     else fail Failure { exit_code: bad_input, message: "there are no events to draw" }

@@ -34,6 +34,12 @@ cmp from_file.ppm out
 expect_exit 0 "$PROGRAM" events.csv --out saved.ppm
 cmp from_file.ppm saved.ppm
 
+expect_exit 0 "$PROGRAM" --out saved.ppm < events.csv
+cmp from_file.ppm saved.ppm
+
+expect_exit 2 "$PROGRAM" --out events.csv < events.csv
+expect_text events.csv service,earliest,latest
+
 expect_exit 3 "$PROGRAM" events.csv --out missing/saved.ppm
 expect_text err "couldn't write the picture"
 
