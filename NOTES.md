@@ -17,3 +17,22 @@
    arrive in.
 5. No event is left out or cut off. If a row can't be read, I'm told which, and get no picture.
 6. A vague event looks like a smear, and never like a spike.
+
+## Other rules
+- An interval includes both of its ends. A pixel is inside it if it holds any time in it.
+- Times are kept to the nanosecond, and finer digits are dropped. A time with no offset is refused.
+- A blank `earliest` or `latest` is refused, since it could mean either "exact" or "unknown".
+- Each file needs its own header, whose names may be in any order and case. An empty file has no
+  events. Files are read in the order they're given, and a repeated row is another event.
+- Spaces around a service's name are dropped. Names that differ in any other way, even in case, are
+  different services.
+- A service that's named by `--lane` and has no events gets a blank lane.
+- A character that isn't printable ASCII is drawn as its code, such as `<U+00E9>`. Names are never
+  shortened, so the picture widens to fit them.
+- A gradient fades in over the first third of its interval, and out over the last third.
+- A tick reaches above and below its lane's band. A vague event never does, even if it fits in one
+  pixel.
+- The darkest color stands for the fullest column in the picture, or for one event if that's more.
+- If all events are at one instant, each pixel is a millisecond.
+- The picture isn't printed to a terminal, or saved over an input. A run that fails leaves the file
+  at `--out` as it was.
