@@ -36,6 +36,8 @@ pub fn Axis.start_of(self, column: Int) -> i128 { @start + i128(@step) * column 
 pub fn Axis.end(self) -> i128 { @start_of(@width) }
 
 pub fn Axis.covers(self, interval: Interval) -> Bool {
+  claim result == (@start <= interval.earliest and interval.latest < @start + @width * @step)
+
   @start <= interval.earliest and interval.latest < @end()
 }
 

@@ -6,17 +6,73 @@ import ./times { Interval }
 // The units of ink that every event carries. It's enough to shade the widest axis smoothly.
 pub const per_event = 1_000_000_000
 
+// The ink that one event leaves in a column, whatever other events there are.
+pub spec fn share(axis: Axis, event: Interval, column: Int) -> Int {
+  if not axis.covers(event) { return 0 }
+
+  portion(gradient.weights(axis, event), column - axis.column_of(event.earliest))
+}
+
+// The part of an event's ink that goes to the weight at `index`, or 0 if there's no such weight.
+spec fn portion(weights: [Weight], index: Int) -> Int {
+  ink_before(weights, index + 1) - ink_before(weights, index)
+}
+
+// The weights before `index` get their fraction of the ink, rounded down.
+spec fn ink_before(weights: [Weight], index: Int) -> Int {
+  if index <= 0 { return 0 }
+  if index >= weights.size { return per_event }
+
+  per_event * weights[..index].sum() / weights.sum()
+}
+
+// Each event has a whole event's ink to itself. A column holds just the sum of these shares, so no
+// event can lend its ink to another.
+pub proof fn each_event_has_its_own_ink(axis: Axis, event: Interval) {
+  require axis.covers(event)
+  claim range_list(0, axis.width).sum(column => share(axis, event, column)) == per_event
+  claim every column in 0..axis.width { share(axis, event, column) >= 0 }
+
+  // None of it is outside the interval.
+  claim every column in 0..axis.width {
+    axis.overlaps(column, event.earliest, event.latest) or share(axis, event, column) == 0
+  }
+
+  // An exact event's is all in the column that holds its time.
+  claim every column in 0..axis.width {
+    if event.earliest == event.latest and axis.overlaps(column, event.earliest, event.latest) {
+      share(axis, event, column) == per_event
+    }
+  }
+
+  first = axis.column_of(event.earliest)
+  weights = gradient.weights(axis, event)
+  portions_add_up(weights, first, axis.width)
+  prove every column in 0..axis.width { portion(weights, column - first) >= 0 } by {
+    portion_is_not_negative(weights, column - first)
+  }
+}
+
 // Returns the ink that a lane's events leave in each column.
 pub fn of_events(axis: Axis, events: [Interval]) -> List<Int> {
   require events.all(event => axis.covers(event))
   claim result.size == axis.width
   claim result.sum() == events.size * per_event
+  claim every column, units in result { units == events.sum(event => share(axis, event, column)) }
   claim every column, units in result {
     units == 0 or any event in events { axis.overlaps(column, event.earliest, event.latest) }
   }
 
   var columns = List.filled(axis.width, 0)
-  for event in events { add_event(edit columns, axis, event) }
+  for index, event in events {
+    invariant columns.size == axis.width
+    invariant every column, units in columns {
+      units == events[..index].sum(done => share(axis, done, column))
+    }
+
+    add_event(edit columns, axis, event)
+  }
+
   columns
 }
 
@@ -24,6 +80,9 @@ fn add_event(edit columns: List<Int>, axis: Axis, event: Interval) {
   require columns.size == axis.width and axis.covers(event)
   claim columns.size == axis.width
   claim columns.sum() == (old columns).sum() + per_event
+  claim every column, units in columns {
+    units == (old columns)[column] + share(axis, event, column)
+  }
 
   // No ink lands outside the interval, and none is taken from another event.
   claim every column, units in columns {
@@ -42,7 +101,7 @@ fn add_event(edit columns: List<Int>, axis: Axis, event: Interval) {
   }
 
   first = axis.column_of(event.earliest)
-  for index, share in split(gradient.weights(axis, event)) { columns[first + index] += share }
+  for index, units in split(gradient.weights(axis, event)) { columns[first + index] += units }
 }
 
 // Splits one event's ink in proportion to the weights. What's left over from each division is
@@ -50,7 +109,8 @@ fn add_event(edit columns: List<Int>, axis: Axis, event: Interval) {
 fn split(weights: [Weight]) -> List<Int> {
   require weights.size > 0
   claim result.size == weights.size and result.sum() == per_event
-  claim every share in result { share >= 0 }
+  claim every units in result { units >= 0 }
+  claim every index, units in result { units == portion(weights, index) }
 
   whole: Int = weights.sum()
   var shares = List<Int>(), carry = 0
@@ -58,6 +118,8 @@ fn split(weights: [Weight]) -> List<Int> {
   for index, weight in weights {
     invariant 0 <= carry < whole
     invariant shares.sum() * whole + carry == per_event * weights[..index].sum()
+    invariant shares.sum() == ink_before(weights, index)
+    invariant every done, units in shares { units == portion(weights, done) }
 
     due = per_event * weight + carry
     shares.push(due / whole)
@@ -65,4 +127,16 @@ fn split(weights: [Weight]) -> List<Int> {
   }
 
   shares
+}
+
+proof fn portions_add_up(weights: [Weight], first: Int, end: Int) {
+  require 0 <= first and 0 <= end
+  claim range_list(0, end).sum(column => portion(weights, column - first))
+    == ink_before(weights, end - first)
+
+  if end > 0 { portions_add_up(weights, first, end - 1) }
+}
+
+proof fn portion_is_not_negative(weights: [Weight], index: Int) {
+  claim portion(weights, index) >= 0
 }

@@ -24,10 +24,12 @@ pub fn Plot.of(timeline: Timeline, width: Width) -> Plot? {
   Plot { axis, lanes: timeline.lanes.map((service, events) => Lane.of(axis, service, events)) }
 }
 
-// Whether a lane has all the ink of these events, and none where there's no event.
+// Whether a lane has all the ink of these events, each where its own share falls, and no other ink.
 spec fn Lane.holds(self, axis: Axis, events: [Interval]) -> Bool {
   @ink.size == axis.width
+    and every event in events { axis.covers(event) }
     and @ink.sum() == events.size * ink.per_event
+    and every column, units in @ink { units == events.sum(event => ink.share(axis, event, column)) }
     and every column, units in @ink {
       units == 0 or any event in events { axis.overlaps(column, event.earliest, event.latest) }
     }
