@@ -16,6 +16,7 @@ pub fn Plot.of(timeline: Timeline, width: Width) -> Plot? {
     plot.lanes.size == timeline.lanes.size and every index, lane in plot.lanes {
       lane.service == timeline.lanes.key_at(index)
         and lane.holds(plot.axis, timeline.lanes.value_at(index))
+        and lane.has_ticks_of(plot.axis, timeline.lanes.value_at(index))
     }
   }
 
@@ -35,11 +36,29 @@ spec fn Lane.holds(self, axis: Axis, events: [Interval]) -> Bool {
     }
 }
 
+// Whether `exact_ink` has a whole event's ink for each exact event in a column, and nothing from a
+// vague event, however narrow.
+spec fn Lane.has_ticks_of(self, axis: Axis, events: [Interval]) -> Bool {
+  @exact_ink.size == axis.width and every column, units in @exact_ink {
+    units == ink.per_event * events.count(event => is_exactly_in(axis, event, column))
+  }
+}
+
+spec fn is_exactly_in(axis: Axis, event: Interval, column: Int) -> Bool {
+  event.earliest == event.latest and axis.overlaps(column, event.earliest, event.latest)
+}
+
 fn Lane.of(axis: Axis, service: Text, events: [Interval]) -> Lane {
   proved require events.all(event => axis.covers(event))
   claim result.service == service and result.holds(axis, events)
+  claim result.has_ticks_of(axis, events)
 
   exact_events = events.filter(event => event.is_exact())
+  prove every column in 0..axis.width {
+    exact_events.sum(event => ink.share(axis, event, column))
+      == ink.per_event * events.count(event => is_exactly_in(axis, event, column))
+  }
+
   Lane { service, ink: ink.of_events(axis, events), exact_ink: ink.of_events(axis, exact_events) }
 }
 
