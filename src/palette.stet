@@ -28,6 +28,9 @@ pub type Scale { pub readonly faint: Int, pub readonly peak: Int } where 0 < fai
 // Returns a scale that shows one event that's spread over the whole axis, and also the fullest
 // column. Vague events aren't darkened just because there's no tick to compare them with.
 pub fn Scale.new(width: Width, fullest_column: Int) -> Scale {
+  // The darkest color stands for the fullest column, or for one event if that's more.
+  claim result.peak == max(fullest_column, ink.per_event)
+
   Scale { faint: ink.per_event / width, peak: max(fullest_column, ink.per_event) }
 }
 

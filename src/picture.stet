@@ -41,6 +41,16 @@ fn Layout.of(plot: Plot) -> Layout {
 
 // Passes `add` the image a strip at a time, so that it's never all in memory.
 pub fn write_ppm<E>(plot: Plot, add: fn([u8]) fails E) {
+  // The lanes and the key all share one scale, which is set by the whole plot.
+  claim before draw_lane(_, used, _) { used == Scale.new(plot.axis.width, plot.fullest_column()) }
+  claim before legend.draw(_, _, used) { used == Scale.new(plot.axis.width, plot.fullest_column()) }
+
+  // Each lane is drawn once, in order, and so is the key.
+  claim before draw_lane(_, _, drawn) { plot.lanes.get(draw_lane.calls.size) == drawn }
+  claim if succeeds {
+    draw_lane.calls.size == plot.lanes.size and legend.draw.calls.size == 1
+  }
+
   layout = Layout.of(plot)
   scale = Scale.new(plot.axis.width, plot.fullest_column())
   height = title_height + plot.lanes.size * lane_height + axis_height + legend.height

@@ -1,3 +1,4 @@
+import ./ink
 import ./palette { Pixel }
 import ./timeline { Timeline }
 import ./times { Interval }
@@ -114,4 +115,28 @@ test "a service that's named but has no events gets a blank lane" {
   plot = Plot.of(timeline, 600) else panic("there's an event")
   expect marked_columns(plot, 0, band_top, palette.blank_lane) == []
   expect marked_columns(plot, 1, band_top, palette.blank_lane) == [300]
+}
+
+// As in `two_lanes`, time 0 is in column 12. The fullest column isn't in the first or last lane.
+fn uneven_lanes() -> Plot {
+  var events: List<(Str, Interval)> = [("quiet", Interval { earliest: 0, latest: 0 })]
+  events.grow_by(40, ("busy", Interval { earliest: 575, latest: 575 }))
+  events.push(("busy", Interval { earliest: 0, latest: 0 }))
+  events.push(("vague", Interval { earliest: 0, latest: 575 }))
+  plot_of(events)
+}
+
+test "one event has the same color in a quiet lane as in a busy one" {
+  (image, left) = (Image.of(uneven_lanes()), Layout.of(uneven_lanes()).left)
+  row = each(band_top - 1, band_top)
+  in_quiet_lane = image.pixel(left + 12, top_of(0) + row)
+  expect image.pixel(left + 12, top_of(1) + row) == in_quiet_lane
+  expect image.pixel(left + 587, top_of(1) + row) == palette.shade(1)
+  expect in_quiet_lane != palette.shade(1)
+}
+
+test "the picture ends with the key to its lanes' scale" {
+  (image, left) = (Image.of(uneven_lanes()), Layout.of(uneven_lanes()).left)
+  key = legend.draw(image.width, left, Scale.new(600, 40 * ink.per_event))
+  expect image.bytes.ends_with(key.bytes)
 }

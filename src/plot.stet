@@ -64,6 +64,12 @@ fn Lane.of(axis: Axis, service: Text, events: [Interval]) -> Lane {
 
 // The most ink that any lane has in one column.
 pub fn Plot.fullest_column(self) -> Int {
+  claim every lane in @lanes {
+    every units in lane.ink { units <= result }
+  }
+
+  claim result == 0 or any lane in @lanes { lane.ink.has(result) }
+
   var fullest = 0
   for lane in @lanes {
     for units in lane.ink { fullest = max(fullest, units) }
