@@ -72,6 +72,15 @@ pub fn Canvas.write_centered(edit self, center: Int, top: Int, text: Str, color:
 }
 
 pub fn Canvas.write(edit self, left: Int, top: Int, text: Str, color: Pixel) {
+  claim @width == old @width and @height == old @height
+
+  // Nothing is drawn past the end of the text, where a lane's ink begins.
+  claim every x in 0..@width {
+    every y in 0..@height {
+      x < left + text_width(text) or @pixel(x, y) == (old self).pixel(x, y)
+    }
+  }
+
   for index, character in font.drawable(text).bytes {
     glyph_left = left + index * font.glyph_width * dot
     for y in 0..font.glyph_height {

@@ -68,7 +68,28 @@ fn draw_title(layout: Layout, event_count: Int) -> Canvas {
   canvas
 }
 
+// Whether a column of pixels shows this ink: all of it in the band, and the exact part in a tick
+// that reaches past the band. The rest of the column is blank, or a guide.
+spec fn shows_ink(canvas: Canvas, x: Int, scale: Scale, units: Int, exact_units: Int) -> Bool {
+  every y in 0..lane_height {
+    color = canvas.pixel(x, y)
+    if band_top <= y < band_top + band_height {
+      color == scale.color(units)
+    } else if band_top - tick_overhang <= y < band_top + band_height + tick_overhang {
+      color == if exact_units > 0 { scale.color(exact_units) } else { palette.page }
+    } else {
+      color == palette.page or color == palette.guide
+    }
+  }
+}
+
 fn draw_lane(layout: Layout, scale: Scale, lane: Lane) -> Canvas {
+  proved require every units in lane.ink { units <= scale.peak }
+  claim result.width == layout.width and result.height == lane_height
+  claim every column, units in lane.ink {
+    shows_ink(result, layout.left + column, scale, units, lane.exact_ink[column])
+  }
+
   var canvas = Canvas.new(layout.width, lane_height)
   name_left = layout.left - label_gap - text_width(lane.service)
   canvas.write(name_left, (lane_height - text_height) / 2, lane.service, palette.text)
@@ -76,12 +97,20 @@ fn draw_lane(layout: Layout, scale: Scale, lane: Lane) -> Canvas {
   // Guides are only drawn between the lanes, where they can't be taken for ink.
   guide_height = band_top - tick_overhang - 1
   for mark in layout.marks {
+    invariant is_blank_from(canvas, layout.left)
+
     for top in [0, lane_height - guide_height] {
       canvas.fill(layout.left + mark.column, top, 1, guide_height, palette.guide)
     }
   }
 
   for column, units in lane.ink {
+    invariant is_blank_from(canvas, layout.left + column)
+    invariant every done in 0..column {
+      0 <= layout.left + done < canvas.width
+        and shows_ink(canvas, layout.left + done, scale, lane.ink[done], lane.exact_ink[done])
+    }
+
     x = layout.left + column
     if lane.exact_ink[column] > 0 {
       tick_color = scale.color(lane.exact_ink[column])
@@ -92,6 +121,17 @@ fn draw_lane(layout: Layout, scale: Scale, lane: Lane) -> Canvas {
   }
 
   canvas
+}
+
+// Whether a lane has nothing but guides from `left` on.
+spec fn is_blank_from(canvas: Canvas, left: Int) -> Bool {
+  every x in max(left, 0)..canvas.width {
+    every y in 0..lane_height {
+      is_in_reach = band_top - tick_overhang <= y < band_top + band_height + tick_overhang
+      canvas.pixel(x, y) == palette.page
+        or (canvas.pixel(x, y) == palette.guide and not is_in_reach)
+    }
+  }
 }
 
 fn draw_axis(layout: Layout, axis_width: Int) -> Canvas {

@@ -140,3 +140,28 @@ test "the picture ends with the key to its lanes' scale" {
   key = legend.draw(image.width, left, Scale.new(600, 40 * ink.per_event))
   expect image.bytes.ends_with(key.bytes)
 }
+
+fn brightness(pixel: Pixel) -> Int { Int(pixel[0]) + pixel[1] + pixel[2] }
+
+test "a smear darkens softly toward its middle, and is paler than a tick" {
+  (image, left) = (Image.of(uneven_lanes()), Layout.of(uneven_lanes()).left)
+  tick = brightness(image.pixel(left + 12, top_of(0) + band_top))
+  smear =
+    List.filled_by(600, column => brightness(image.pixel(left + column, top_of(2) + band_top)))
+  for column in 1..300 {
+    expect 0 <= smear[column - 1] - smear[column] <= 3
+    expect 0 <= smear[600 - column] - smear[599 - column] <= 3
+  }
+
+  expect tick + 200 < smear[300] < smear[0] - 30
+}
+
+test "a vague event that fits in one pixel doesn't reach past the band" {
+  plot = plot_of([
+    ("web", Interval { earliest: 7 * times.second, latest: 7 * times.second + 1 }),
+    ("api", Interval { earliest: 0, latest: 30 * times.second }),
+  ])
+
+  expect marked_columns(plot, 0, band_top, palette.blank_lane).size == 1
+  expect marked_columns(plot, 0, each(band_top - 1, band_top + band_height), palette.page) == []
+}

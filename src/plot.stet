@@ -5,7 +5,13 @@ import ./timeline { Timeline }
 import ./times { Interval }
 
 // Both lists have the units of ink in each column. `exact_ink` is the part from exact events.
-pub data Lane { service: Text, ink: List<Int>, exact_ink: List<Int> }
+pub type Lane {
+  pub readonly service: Text,
+  pub readonly ink: List<Int>,
+  pub readonly exact_ink: List<Int>,
+}
+  claim @exact_ink.size == @ink.size
+  claim every column, units in @ink { 0 <= @exact_ink[column] <= units }
 
 pub data Plot { axis: Axis, lanes: List<Lane> }
 
@@ -57,6 +63,16 @@ fn Lane.of(axis: Axis, service: Text, events: [Interval]) -> Lane {
   prove every column in 0..axis.width {
     exact_events.sum(event => ink.share(axis, event, column))
       == ink.per_event * events.count(event => is_exactly_in(axis, event, column))
+  }
+
+  prove every column in 0..axis.width {
+    0
+      <= exact_events.sum(event => ink.share(axis, event, column))
+      <= events.sum(event => ink.share(axis, event, column))
+  } by {
+    prove every event in events { ink.share(axis, event, column) >= 0 } by {
+      ink.each_event_has_its_own_ink(axis, event)
+    }
   }
 
   Lane { service, ink: ink.of_events(axis, events), exact_ink: ink.of_events(axis, exact_events) }
