@@ -30,6 +30,9 @@ pub fn Problem.message(self) -> Text {
 
 // Returns a service's name without the spaces around it, or none if that leaves nothing.
 pub fn service_name(text: Str) -> Text? {
+  // Nothing else is changed, so names that differ in any other way are different services.
+  claim (result else "") == unicode.trim(text) and result != ""
+
   name = unicode.trim(text)
   if name.is_empty() { none } else { name }
 }

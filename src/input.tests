@@ -26,6 +26,14 @@ test "a spreadsheet's export is read by the names of its columns" {
   expect timeline.lanes["web"] == [seconds(1, 2)]
 }
 
+test "names that differ by more than the spaces around them are different services" {
+  names = ["web", "Web", "WEB", "web 1", "web  1", "web-1", "web_1", "café", "cafe\u{301}", "cafe"]
+  rows = names.map(name => "{name},{one},{two}\n\u{a0}{name}\t ,{two},{two}\n")
+  timeline = read(header + rows.join(""))
+  expect timeline.lanes.keys() == names.map(name => "{name}")
+  for _, events in timeline.lanes { expect events == [seconds(1, 2), seconds(2, 2)] }
+}
+
 expect read(each("", "\n", header)).lanes.is_empty()
 
 test "each mistake is reported with its line" {

@@ -46,6 +46,15 @@ test "--lane fixes the order, whatever order the events arrive in" with scenario
   })
 }
 
+test "--lane names a service by the same rule as a row" with scenarios {
+  with_tool(() => {
+    expect picture_from("--lane ' web ' web.csv") == picture_from("web.csv")
+
+    // Either name adds a blank lane.
+    expect picture_from("--lane Web web.csv").size == picture_from("--lane api web.csv").size
+  })
+}
+
 test "a refused run leaves the last picture alone" with scenarios {
   with_tool(() => {
     before = picture_from("web.csv")
