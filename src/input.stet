@@ -39,6 +39,11 @@ pub fn service_name(text: Str) -> Text? {
 
 // Adds an event for each row, or fails with the first Mistake. An empty file has no events.
 pub fn read_into(edit timeline: Timeline, bytes: [u8]) {
+  claim if succeeds { read_rows never failed }
+  claim if succeeds {
+    read_rows returned _ or (bytes.utf8() is some(text) and text.is_blank())
+  }
+
   text = bytes.utf8() else fail Mistake { line: first_line_not_utf8(bytes), problem: :not_utf8 }
   if text.is_blank() { return }
 
@@ -58,6 +63,11 @@ fn first_line_not_utf8(bytes: [u8]) -> Int {
 }
 
 fn read_rows(edit timeline: Timeline, text: Str) {
+  // It reads to the end, and adds as many events as there are rows. The other two calls of `next`
+  // read the header and find the end.
+  claim if succeeds { last csv.Reader.next returned false }
+  claim if succeeds { Timeline.add.calls.size == csv.Reader.next.calls.size - 2 }
+
   var rows = csv.named_reader(text, ',')
   rows.rename_columns(name => name.trim().lower_ascii())
   if Column.all.first_where(column => not rows.names.has(column.name)) is some(column) {

@@ -49,6 +49,8 @@ fn open_input(file: cli.File?, out: cli.File?) -> io.Reader? {
 }
 
 fn read_events(edit timeline: Timeline, file: cli.File?, out: cli.File?) {
+  claim if succeeds { input.read_into returned _ }
+
   bytes = {
     reader = open_input(file, out)
       else fail Failure { exit_code: cannot_start, message: "--out is one of the inputs" }
@@ -65,6 +67,13 @@ fn read_events(edit timeline: Timeline, file: cli.File?, out: cli.File?) {
 }
 
 fn run(options: Options) {
+  // Nothing is printed or saved until every input has been read without a mistake.
+  claim before io.save_or_print(_, _) {
+    read_events never failed and read_events.calls.size == max(options.files.size, 1)
+  }
+
+  claim before read_events(_, file, _) { file == options.files.get(read_events.calls.size) }
+
   if options.out is none and Terminal.is_terminal(:output) {
     fail Failure {
       exit_code: cannot_start,

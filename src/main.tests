@@ -1,5 +1,7 @@
 // These tests run the real main on a simulated machine.
-import server/scenarios { CommandResult, read_file, read_file_bytes, run_command, start_command }
+import server/scenarios {
+  CommandResult, read_file, read_file_bytes, run_command, start_command, write_file,
+}
 
 const header = "service,earliest,latest\n"
 const web_row = "web,2027-01-07T14:00:05Z,2027-01-07T14:00:05Z\n"
@@ -79,6 +81,21 @@ test "input that can't be drawn gives a message, and no picture" with scenarios 
       == refusal(1, "standard input, line 2: earliest isn't a time such as 2027-01-07T14:03:20.5Z")
     expect run_command("", input: header) == refusal(1, "there are no events to draw")
     expect run_command("web.csv x") == refusal(2, "\"x\": no such file or folder")
+  })
+}
+
+test "a wrong row in any file stops the picture, and the message says what's wrong" with scenarios {
+  (contents, problem) = each(
+    (concat(["service,latest\n"]), "line 1: the header has no column named earliest"),
+    (concat([header, web_row, web_row.trim_prefix("web")]), "line 3: the service has no name"),
+    (concat([header, "\"", web_row, api_row]), "line 2: a quote isn't closed"),
+    (concat([header, [0xff], web_row]), "line 2: the text isn't UTF-8"),
+  )
+
+  files = each("odd.csv web.csv api.csv", "web.csv odd.csv api.csv", "web.csv api.csv odd.csv")
+  with_tool(() => {
+    write_file("odd.csv", contents)
+    expect run_command(files) == refusal(1, "odd.csv, {problem}")
   })
 }
 
