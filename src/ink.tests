@@ -64,3 +64,56 @@ test "a lane's ink is the sum of its events' ink, in any order" {
   expect of_events(tens, [a, b]) == expected
   expect of_events(tens, [b, a]) == expected
 }
+
+// The part of an event's ink that NOTES.md's gradient has before `position`, from 0 to 1. It's the
+// integral of a smoothstep over the first third, a flat top and the mirror image of the first
+// third.
+fn ideal_ink_before(position: F64) -> F64 {
+  if position > 0.5 { return 1 - ideal_ink_before(1 - position) }
+  if position > 1.0 / 3.0 { return 0.25 + 1.5 * (position - 1.0 / 3.0) }
+
+  rise = 3 * max(position, 0.0)
+  (rise.powi(3) - rise.powi(4) / 2) / 2
+}
+
+test "a wide gradient follows the ideal curve, wherever its ends fall in their columns" {
+  (earliest, length) = (each(100, 101, 105, 109), each(300, 301, 777, 5555))
+  for column, units in ink_between(earliest, earliest + length - 1) {
+    from = F64(column * 10 - earliest) / F64(length)
+    ideal = ideal_ink_before(from + 10 / F64(length)) - ideal_ink_before(from)
+
+    // Weighing a column by its middle is off by a quarter of a percent of the top, at 30 columns.
+    top = 1.5 * 10 / F64(length)
+    expect (F64(units) / per_event - ideal).abs() <= top / 300
+  }
+}
+
+test "a narrow gradient has one low hump, and leans neither way" {
+  for earliest in 100..110 {
+    for length in 1..=120 {
+      latest = earliest + length - 1
+      columns = ink_between(earliest, latest)[..30]
+      top = columns.find_max_by(units => units) else panic("there are columns")
+      for column in 1..30 {
+        rise = columns[column] - columns[column - 1]
+        expect if column <= top { rise >= -1 } else { rise <= 1 }
+      }
+
+      // A wide gradient's top is 1.5 times an even spread, and a narrow one's is little more.
+      expect columns[top] * length <= 16 * per_event
+
+      // An F32 has about seven digits.
+      mirrored = ink_between(299 - latest, 299 - earliest)
+      for column, units in columns { expect (units - mirrored[29 - column]).abs() <= 1000 }
+    }
+  }
+}
+
+test "a cluster of vague events has no spike at its middle, or where they begin or end" {
+  events = List.filled_by(50, index => Interval { earliest: 1000, latest: 3999 - index })
+  columns = of_events(tens, events)
+  for column in 1..600 {
+    // Between two columns of 300, a gradient changes by at most 1.5% of its top.
+    expect (columns[column] - columns[column - 1]).abs() <= columns[250] / 60
+  }
+}
