@@ -20,3 +20,18 @@ test "a lone vague event stays pale" {
   units = ink.per_event / 500
   expect brightness(Scale.new(1000, units).color(units)) > 550
 }
+
+test "well above the faintest ink, ten times as much is always the same step darker" {
+  scale = Scale.new(1000, 1000 * ink.per_event)
+
+  // The scale spans six powers of ten, from a thousandth of an event to a thousand events.
+  (units, sixths) = each((ink.per_event / 10, 2), (ink.per_event, 3), (100 * ink.per_event, 5))
+  expect (scale.darkness(units) - F32(sixths) / 6).abs() < 0.001
+}
+
+test "the colors run from light to dark with no jump" {
+  for step in 0..1000 {
+    (lighter, darker) = (shade(F32(step) / 1000), shade(F32(step + 1) / 1000))
+    for channel in 0..3 { expect 0 <= Int(lighter[channel]) - darker[channel] <= 2 }
+  }
+}
