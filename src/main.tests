@@ -2,6 +2,7 @@
 import server/scenarios {
   CommandResult, read_file, read_file_bytes, run_command, start_command, write_file,
 }
+import ./times { Interval }
 
 const header = "service,earliest,latest\n"
 const web_row = "web,2027-01-07T14:00:05Z,2027-01-07T14:00:05Z\n"
@@ -113,4 +114,55 @@ test "a reader that goes away ends the tool with 141" with scenarios {
     process.close_output()
     expect process.wait_for_exit(1m) == 141
   })
+}
+
+type Name = Int where 0 <= it <= 2
+const names = ["web", "Web", "api"]
+
+// An event's times are milliseconds into a minute, and its row is written at some offset from UTC.
+type Millisecond = Int where 0 <= it < 60_000
+type Offset = Int where -12 <= it <= 9
+data Row { name: Name, a: Millisecond, b: Millisecond, is_exact: Bool, offset: Offset }
+type Rows = List<Row> where 1 <= it.size <= 6
+type Lanes = List<Name> where it.size <= 2
+
+// This is 2027-01-07T14:00:00Z.
+const minute_start: i128 = 1_799_330_400 * times.second
+
+fn timestamp(at: Millisecond, offset: Offset) -> Text {
+  zone = "{if offset < 0 { "-" } else { "+" }}{offset.abs().zero_pad(2)}:00"
+  "2027-01-07T{(14 + offset).zero_pad(2)}:00:{(at / 1000).zero_pad(2)}.{(at % 1000).zero_pad(3)}{zone}"
+}
+
+// The claims begin at a Timeline, so this tests that the options and the rows reach it unchanged.
+test "the picture is that of just the lanes and events that were given" (
+  lanes: Lanes,
+  rows: Rows,
+  is_wide: Bool,
+) with scenarios {
+  width = if is_wide { 777 } else { 600 }
+  var timeline = Timeline.new(), arguments = "--width {width}", csv: Text = header
+  for name in lanes {
+    timeline.name_service(names[name])
+    arguments.add(" --lane {names[name]}")
+  }
+
+  for row in rows {
+    (earliest, latest) = if row.is_exact {
+      (row.a, row.a)
+    } else {
+      (min(row.a, row.b), max(row.a, row.b))
+    }
+
+    csv.add("{names[row.name]},{timestamp(earliest, row.offset)},{timestamp(latest, 0)}\n")
+    timeline.add(names[row.name], Interval {
+      earliest: minute_start + earliest * times.millisecond,
+      latest: minute_start + latest * times.millisecond,
+    })
+  }
+
+  var expected = List<u8>()
+  plot = Plot.of(timeline, width) else panic("there are events")
+  picture.write_ppm(plot, bytes => expected.extend(bytes))
+  with_tool(() => { expect picture_from(arguments, input: csv) == expected })
 }

@@ -165,3 +165,24 @@ test "a vague event that fits in one pixel doesn't reach past the band" {
   expect marked_columns(plot, 0, band_top, palette.blank_lane).size == 1
   expect marked_columns(plot, 0, each(band_top - 1, band_top + band_height), palette.page) == []
 }
+
+type Service = web | queue | database
+type Events = List<(Service, u8, u8)> where 1 <= it.size <= 8
+
+// The claims stop at each lane's own canvas, so this reads the lanes back from the whole file.
+test "the file has each column's ink in its color, in its own lane" (events: Events) {
+  plot = plot_of(events.map(((service, a, b)) => {
+    (service.name, Interval { earliest: min(a, b), latest: max(a, b) })
+  }))
+
+  (image, left) = (Image.of(plot), Layout.of(plot).left)
+  fullest = plot.lanes.flat_map(lane => lane.ink).max() else panic("there are columns")
+  scale = Scale.new(600, fullest)
+  for index, lane in plot.lanes {
+    for column, units in lane.ink {
+      for row in [band_top, band_top + band_height - 1] {
+        expect image.pixel(left + column, top_of(index) + row) == scale.color(units)
+      }
+    }
+  }
+}
