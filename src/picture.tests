@@ -169,12 +169,15 @@ test "a vague event that fits in one pixel doesn't reach past the band" {
 type Service = web | queue | database
 type Events = List<(Service, u8, u8)> where 1 <= it.size <= 8
 
-// The claims stop at each lane's own canvas, so this reads the lanes back from the whole file.
-test "the file has each column's ink in its color, in its own lane" (events: Events) {
-  plot = plot_of(events.map(((service, a, b)) => {
+fn plot_with(events: Events) -> Plot {
+  plot_of(events.map(((service, a, b)) => {
     (service.name, Interval { earliest: min(a, b), latest: max(a, b) })
   }))
+}
 
+// The claims stop at each lane's own canvas, so this reads the lanes back from the whole file.
+test "the file has each column's ink in its color, in its own lane" (events: Events) {
+  plot = plot_with(events)
   (image, left) = (Image.of(plot), Layout.of(plot).left)
   fullest = plot.lanes.flat_map(lane => lane.ink).max() else panic("there are columns")
   scale = Scale.new(600, fullest)
@@ -185,4 +188,21 @@ test "the file has each column's ink in its color, in its own lane" (events: Eve
       }
     }
   }
+}
+
+test "the title counts any events, in any lanes" (events: Events) {
+  plot = plot_with(events)
+  title = if events.size == 1 { "1 event, with" } else { "{events.size} events, with" }
+  expect Image.of(plot).shows(Layout.of(plot).left, margin, title)
+}
+
+test "a tick's ends show only the exact events, however dark the smear behind it" {
+  var events: List<(Str, Interval)> = [("web", Interval { earliest: 100, latest: 100 })]
+  events.grow_by(50, ("web", Interval { earliest: 99, latest: 101 }))
+  events.push(("api", Interval { earliest: 0, latest: 0 }))
+  events.push(("api", Interval { earliest: 575, latest: 575 }))
+  (image, left) = (Image.of(plot_of(events)), Layout.of(plot_of(events)).left)
+  lone_tick = image.pixel(left + 12, top_of(1) + band_top)
+  expect image.pixel(left + 112, top_of(0) + band_top - 1) == lone_tick
+  expect brightness(image.pixel(left + 112, top_of(0) + band_top)) < brightness(lone_tick)
 }
