@@ -117,3 +117,11 @@ test "a cluster of vague events has no spike at its middle, or where they begin 
     expect (columns[column] - columns[column - 1]).abs() <= columns[250] / 60
   }
 }
+
+type Events = List<(u8, u8)> where it.size <= 8
+
+test "an event leaves the same ink among any others as it does alone" (ends: Events) {
+  events = ends.map(((a, b)) => Interval { earliest: min(a, b), latest: max(a, b) })
+  alone = events.map(event => of_events(tens, [event]))
+  expect of_events(tens, events) == List.filled_by(600, column => alone.sum(ink => ink[column]))
+}
