@@ -21,6 +21,8 @@
 ## Other rules
 - An interval includes both of its ends. A pixel is inside it if it holds any time in it.
 - Times are kept to the nanosecond, and finer digits are dropped. A time with no offset is refused.
+- A leap second is read as the second after it. So an interval that begins in one, and ends less
+  than a second later in the next day, is refused because its earliest is after its latest.
 - A blank `earliest` or `latest` is refused, since it could mean either "exact" or "unknown".
 - Each file needs its own header, whose names may be in any order and case. An empty file has no
   events. Files are read in the order they're given, and a repeated row is another event.
@@ -31,7 +33,7 @@
   shortened, so the picture widens to fit them.
 - A gradient fades in over the first third of its interval, and out over the last third.
 - A tick reaches above and below its lane's band. A vague event never does, even if it fits in one
-  pixel.
+  pixel. The tick's ends have the color of its exact events alone, and the band that of all the ink.
 - The darkest color stands for the fullest column in the picture, or for one event if that's more.
 - If all events are at one instant, each pixel is a millisecond.
 - The picture isn't printed to a terminal, or saved over an input. A run that fails leaves the file

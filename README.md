@@ -31,18 +31,50 @@ can't be read, and with 3 if the picture couldn't be written.
 
 ## What's proved
 
-These hold for the ink in each column of pixels, before it's turned into color:
+**Reading**
 
-- Each event adds exactly a billion units to its lane, however wide its interval is.
-- An event adds nothing to a column that its interval doesn't touch, and takes nothing from any.
-- An exact event adds all of its ink to the column that holds its time.
-- Every event that was read is on the axis, and all of its ink is in its own service's lane.
+- Nothing is printed or saved until each input has been read, in order, without a mistake.
+- A file is read to its last row, and gives as many events as it has rows. Splitting it into rows,
+  and that each event has its row's service and times, are only tested.
+- The rule for a service's name drops the spaces around it, and changes nothing else. That rows and
+  `--lane` both go through that rule is only tested.
 - A new service's lane goes last, and naming a service again, or adding an event, moves no lane.
+
+**Ink**
+
+- Every event that was read is on the axis. Each column of a lane holds just the sum of the shares
+  that its own service's events have there, and no event's share depends on the others in its lane.
+- An event's shares add up to exactly a billion units, however wide its interval is. None is
+  negative, and it has none in a column that its interval doesn't touch.
+- An exact event has all of its ink in the column that holds its time.
+- A tick's ink is a billion units for each exact event in its column. A vague event adds none,
+  however narrow it is.
+
+These hold for any shape of gradient, so they don't say that it's soft.
+
+**Drawing**
+
+- Each lane is drawn once, in order. The lanes and the key are all given the same scale, whose peak
+  is the fullest column in the picture, or one event if that's more.
+- Each pixel of a lane's band has the scale's color for its column's ink, and no name or guide
+  covers it.
+- A column reaches past the band only if it has a tick, and there it has the color for the tick's ink.
+
+These stop at each lane's own strip of pixels. They don't say which color the scale gives to an
+amount of ink, or how the strips are joined into a file.
 
 ## What's only tested
 
-- Reading the options, the CSV and the times, and refusing a wrong row.
-- The gradient's shape: it's symmetric, has a flat top and has no spike.
-- Turning the ink into colors, and drawing the lanes, ticks, labels and key in the right places.
+- Reading the options, the CSV and the times, and which rows are refused with which message. On
+  generated input, the command's picture is compared with one that's drawn from the events directly.
+- The gradient's shape: a wide one follows the ideal curve, and a narrow one is symmetric, with one
+  low hump. Neither one event nor a cluster makes a spike.
+- The colors: the scale is logarithmic, has no jump, and is never lighter for more ink.
+- The file: its header, and that each lane's pixels are in the right place in it.
+- The title, the names, the axis's labels and the key's marks.
+- That the picture isn't sent to a terminal, or saved over an input.
 
-Indexes and arithmetic that aren't proved safe are checked at run time.
+## What's checked at run time
+
+Indexes and arithmetic that aren't proved safe are checked as the program runs, and so is that
+nothing is drawn past the picture's edge. The proofs are about runs that pass those checks.

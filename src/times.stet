@@ -24,3 +24,5 @@ expect parse("1970-01-01T00:00:01.000000002Z") == 1_000_000_002
 expect parse("1970-01-01T01:00:00+01:00") == 0
 expect parse("1969-12-31T23:59:59.5Z") == -500_000_000
 expect parse("1970-01-01T00:00:00") is none
+expect parse("1970-01-01T00:00:00.0000000019Z") == 1
+expect parse("2016-12-31T23:59:60.5Z") == 1_483_228_800_500_000_000
