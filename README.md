@@ -33,7 +33,8 @@ can't be read, and with 3 if the picture couldn't be written.
 
 **Reading**
 
-- Nothing is printed or saved until each input has been read, in order, without a mistake.
+- No picture is printed or saved until each input has been read, in order, without a mistake. That
+  good input is accepted is only tested.
 - A file is read to its last row, and gives as many events as it has rows. Splitting it into rows,
   and that each event has its row's service and times, are only tested.
 - The rule for a service's name drops the spaces around it, and changes nothing else. That rows and
@@ -43,7 +44,7 @@ can't be read, and with 3 if the picture couldn't be written.
 **Ink**
 
 - Every event that was read is on the axis. Each column of a lane holds just the sum of the shares
-  that its own service's events have there, and no event's share depends on the others in its lane.
+  that its own service's events have there, and a share depends only on its event and the axis.
 - An event's shares add up to exactly a billion units, however wide its interval is. None is
   negative, and it has none in a column that its interval doesn't touch.
 - An exact event has all of its ink in the column that holds its time.
