@@ -40,6 +40,14 @@ cmp from_file.ppm saved.ppm
 expect_exit 2 "$PROGRAM" --out events.csv < events.csv
 expect_text events.csv service,earliest,latest
 
+# A script has read a line of its own from the log first.
+{ echo 'exported on Thursday'; cat events.csv; } > titled.csv
+{ read -r _; expect_exit 2 "$PROGRAM" --out titled.csv; } < titled.csv
+expect_text titled.csv service,earliest,latest
+
+# Standard output is the file out. The shell has emptied it, so a picture would lack its events.
+expect_exit 2 "$PROGRAM" events.csv out
+
 expect_exit 3 "$PROGRAM" events.csv --out missing/saved.ppm
 expect_text err "couldn't write the picture"
 
