@@ -31,30 +31,25 @@ const bad_input = 1
 const cannot_start = 2
 const output_lost = 3
 
-// Opens standard input if there's no file. Returns none for a log that the picture would replace.
-fn open_input(file: cli.File?, out: cli.File?) -> io.Reader? {
-  destination = out else return io.reader_or_stdin(file?.path())
-  if file is some(named) {
-    if io.is_same_file(named.path(), destination.path()) { return none }
-    return io.reader(named.path())
-  }
-
-  // Standard input is a file too, after `< file`.
-  redirected = io.open_stdin() else return io.stdin()
-  if io.stat(destination.path()) is some(existing) and existing.is_same_file(redirected.stat()) {
-    return none
-  }
-
-  redirected.into_reader()
+// Whether the picture would go to the file that this input is read from. With no name, either is a
+// standard stream, which may have been redirected. A terminal or a socket can safely be both.
+fn would_overwrite(file: cli.File?, out: cli.File?) -> Bool {
+  source = io.stat(file?.path() else "/dev/stdin") else return false
+  destination = io.stat(out?.path() else "/dev/stdout") else return false
+  source.kind is :file and source.is_same_file(destination)
 }
 
+// Reads standard input if there's no file.
 fn read_events(edit timeline: Timeline, file: cli.File?, out: cli.File?) {
   claim if succeeds { input.read_into returned _ }
 
   bytes = {
-    reader = open_input(file, out)
-      else fail Failure { exit_code: cannot_start, message: "--out is one of the inputs" }
-    reader.read_all()
+    if would_overwrite(file, out) {
+      destination = if out is none { "standard output" } else { "--out" }
+      fail Failure { exit_code: cannot_start, message: "{destination} is one of the inputs" }
+    }
+
+    io.reader_or_stdin(file?.path()).read_all()
   } catch io.Error(e) {
     fail Failure { exit_code: cannot_start, message: "{e}" }
   }
