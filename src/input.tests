@@ -58,3 +58,16 @@ test "a damaged row is read or refused, and never skipped" (position: u16, new_b
 
   expect timeline.lanes.values().sum(events => events.size) == 1
 }
+
+test "a vague event that begins in a leap second is read, and isn't exact" {
+  (earliest, latest) = each(("60", "00"), ("60.5", "00.2"))
+  row = "web,2016-12-31T23:59:{earliest}Z,2017-01-01T00:00:{latest}Z"
+  expect not read(header + row).lanes["web"][0].is_exact()
+}
+
+test "an event that ends in a leap second can't begin after it" {
+  expect read("{header}web,2017-01-01T00:00:00.2Z,2016-12-31T23:59:60.5Z") fails Mistake {
+    line: 2,
+    problem: :backward,
+  }
+}
