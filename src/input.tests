@@ -71,3 +71,47 @@ test "an event that ends in a leap second can't begin after it" {
     problem: :backward,
   }
 }
+
+// The five seconds around a leap second, as they're written in UTC and in another zone.
+const seconds_in_utc = [
+  "2016-12-31T23:59:58",
+  "2016-12-31T23:59:59",
+  "2016-12-31T23:59:60",
+  "2017-01-01T00:00:00",
+  "2017-01-01T00:00:01",
+]
+
+const seconds_in_india = [
+  "2017-01-01 05:29:58",
+  "2017-01-01 05:29:59",
+  "2017-01-01 05:29:60",
+  "2017-01-01 05:30:00",
+  "2017-01-01 05:30:01",
+]
+
+// `elapsed` is the milliseconds that have really passed since the first of those began.
+fn timestamp(elapsed: Int, is_utc: Bool) -> Text {
+  (whole, zone) = if is_utc { (seconds_in_utc, "Z") } else { (seconds_in_india, "+05:30") }
+  "{whole[elapsed / 1000]}.{(elapsed % 1000).zero_pad(3)}{zone}"
+}
+
+test "around a leap second, an event keeps its direction, its length and its other times" {
+  (from, to) = (each(0..5) * 1000 + each(0, 600, 999), each(0..5) * 1000 + each(0, 600, 999))
+  text = "{header}web,{timestamp(from, each(true, false))},{timestamp(to, each(true, false))}"
+  if from > to {
+    expect read(text) fails Mistake { line: 2, problem: :backward }
+    return
+  }
+
+  event = read(text).lanes["web"][0]
+  first_second: i128 = 1_483_228_798 * times.second
+  for (elapsed, at) in [(from, event.earliest), (to, event.latest)] {
+    // The axis leaves the leap second out, so a time in it may be in the second on either side.
+    left_out = first_second + elapsed * times.millisecond - at
+    expect (elapsed < 3000 and left_out == 0) or (elapsed >= 2000 and left_out == times.second)
+  }
+
+  has_whole_leap_second = from < 2000 and to >= 3000
+  length = to - from - if has_whole_leap_second { 1000 } else { 0 }
+  expect event.latest - event.earliest == length * times.millisecond
+}
