@@ -8,6 +8,8 @@
 - **Should a color be proportional to its ink?** Here it isn't, since an event that's spread over
   500 pixels would be invisible beside a tick. The ink adds up exactly, and its color follows a
   logarithmic scale that all lanes share.
+- **Should the axis make room for a leap second?** Here it doesn't, so a time in one is drawn in a
+  neighboring second. An event at 23:59:60.5 then appears after one at 00:00:00.1, with no warning.
 
 ## Rules that must always hold
 1. Every event puts exactly the same amount of ink in its lane, however wide its interval is.
@@ -21,8 +23,8 @@
 ## Other rules
 - An interval includes both of its ends. A pixel is inside it if it holds any time in it.
 - Times are kept to the nanosecond, and finer digits are dropped. A time with no offset is refused.
-- A leap second is read as the second after it. So an interval that begins in one, and ends less
-  than a second later in the next day, is refused because its earliest is after its latest.
+- A time in a leap second is drawn in the second after it. But an event that begins in one and ends
+  after it is drawn from the second before, so that it keeps its length.
 - A blank `earliest` or `latest` is refused, since it could mean either "exact" or "unknown".
 - Each file needs its own header, whose names may be in any order and case. An empty file has no
   events. Files are read in the order they're given, and a repeated row is another event.

@@ -13,8 +13,9 @@ test "the events stay clear of both edges" (extent: Interval, width: Width) {
 }
 
 test "a minute, or all of history, fills the axis" {
-  earliest = times.parse(each("9999-12-31T23:59:00Z", "0000-01-01T00:00:00Z")) else panic("valid")
-  latest = times.parse("9999-12-31T23:59:59.999999999Z") else panic("valid")
+  earliest =
+    times.parse(each("9999-12-31T23:59:00Z", "0000-01-01T00:00:00Z"))?.time else panic("valid")
+  latest = times.parse("9999-12-31T23:59:59.999999999Z")?.time else panic("valid")
   axis = Axis.covering(Interval { earliest, latest }, 600)
   expect (axis.column_of(earliest), axis.column_of(latest)) == (12, 587)
 }

@@ -2,7 +2,7 @@
 import csv
 import unicode
 import ./timeline { Timeline }
-import ./times { Interval, Time }
+import ./times { Interval, Stamp }
 
 // What's wrong with the input, and on which line.
 pub data Mistake { line: Int, problem: Problem }
@@ -76,9 +76,9 @@ fn read_rows(edit timeline: Timeline, text: Str) {
 
   while rows.next() {
     service = service_name(cell(rows, :service)) else fail mistake(rows, :blank_service)
-    (earliest, latest) = (time_in(rows, :earliest), time_in(rows, :latest))
-    if earliest > latest { fail mistake(rows, :backward) }
-    timeline.add(service, Interval { earliest, latest })
+    event = Interval.between(time_in(rows, :earliest), time_in(rows, :latest))
+      else fail mistake(rows, :backward)
+    timeline.add(service, event)
   }
 }
 
@@ -86,7 +86,7 @@ fn cell(rows: csv.Reader, column: Column) -> Str {
   rows.get(column.name) else panic("the header has every column")
 }
 
-fn time_in(rows: csv.Reader, column: Column) -> Time {
+fn time_in(rows: csv.Reader, column: Column) -> Stamp {
   times.parse(cell(rows, column).trim()) else fail mistake(rows, :bad_time(column))
 }
 

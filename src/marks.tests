@@ -3,8 +3,8 @@ import ./times { Interval }
 
 fn labels(earliest: Str, latest: Str) -> List<Text> {
   extent = Interval {
-    earliest: times.parse(earliest) else panic("valid"),
-    latest: times.parse(latest) else panic("valid"),
+    earliest: times.parse(earliest)?.time else panic("valid"),
+    latest: times.parse(latest)?.time else panic("valid"),
   }
 
   along(Axis.covering(extent, 600)).map(mark => mark.label.join(" "))
@@ -38,7 +38,7 @@ test "each label reads back as a time in its column, and none overlap" (
     if mark.label.first_where(line => line.has('-')) is some(line) { shown_date = line }
     shown_time = mark.label.first_where(line => line.has(':')) else "00:00"
     seconds = if shown_time.size == 5 { ":00" } else { "" }
-    at = times.parse("{shown_date}T{shown_time}{seconds}Z") else panic("a label is a time")
+    at = times.parse("{shown_date}T{shown_time}{seconds}Z")?.time else panic("a label is a time")
     expect axis.column_of(at) == mark.column
 
     half_width = (mark.label.map(line => text_width(line)).max() else panic("has a line")) / 2

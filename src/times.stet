@@ -11,18 +11,51 @@ pub type Time = i128 where -62_167_219_200_000_000_000 <= it < 253_402_300_800_0
 // Both ends are included.
 pub data Interval { earliest: Time, latest: Time } where earliest <= latest
 
+// A time as it was written. The axis has no leap seconds, so if it's in one, `time` is in the next.
+pub data Stamp { time: Time, is_leap: Bool }
+
 // Reads an RFC 3339 timestamp, such as 2027-01-07T14:03:20.5Z.
-pub fn parse(text: Str) -> Time? {
+pub fn parse(text: Str) -> Stamp? {
   timestamp = time.Timestamp.parse(text) catch _ { return none }
   (seconds, nanoseconds) = timestamp.to_parts()
-  i128(seconds) * second + nanoseconds
+
+  // The seconds are always at this place in the text, and no offset changes them.
+  is_leap = text.bytes[17..19] == "60".bytes
+  Stamp { time: i128(seconds) * second + nanoseconds, is_leap }
+}
+
+// A number for the second that a stamp is in. They're in order, and a leap second has its own.
+fn Stamp.second_number(self) -> i128 {
+  2 * @time.floor_div(second) - if @is_leap { 1 } else { 0 }
+}
+
+fn Stamp.is_after(self, other: Stamp) -> Bool {
+  (@second_number(), @time) > (other.second_number(), other.time)
+}
+
+// Returns none if `earliest` is after `latest`.
+pub fn Interval.between(earliest: Stamp, latest: Stamp) -> Interval? {
+  claim (result is none) == earliest.is_after(latest)
+
+  // A vague event never becomes a tick, and only a time in a leap second is moved.
+  claim if result is some(event) {
+    event.is_exact() == (earliest == latest)
+      and (earliest.is_leap or event.earliest == earliest.time)
+      and event.latest == latest.time
+  }
+
+  if earliest.is_after(latest) { return none }
+
+  // An event that runs on past its leap second begins in the second before, to keep its length.
+  outlasts_leap = earliest.is_leap and latest.second_number() > earliest.second_number()
+  Interval { earliest: earliest.time - if outlasts_leap { second } else { 0 }, latest: latest.time }
 }
 
 pub fn Interval.is_exact(self) -> Bool { @earliest == @latest }
 
-expect parse("1970-01-01T00:00:01.000000002Z") == 1_000_000_002
-expect parse("1970-01-01T01:00:00+01:00") == 0
-expect parse("1969-12-31T23:59:59.5Z") == -500_000_000
+expect parse("1970-01-01T00:00:01.000000002Z")?.time == 1_000_000_002
+expect parse("1970-01-01T01:00:00+01:00")?.time == 0
+expect parse("1969-12-31T23:59:59.5Z")?.time == -500_000_000
 expect parse("1970-01-01T00:00:00") is none
-expect parse("1970-01-01T00:00:00.0000000019Z") == 1
-expect parse("2016-12-31T23:59:60.5Z") == 1_483_228_800_500_000_000
+expect parse("1970-01-01T00:00:00.0000000019Z")?.time == 1
+expect parse("2016-12-31T23:59:60.5Z") == Stamp { time: 1_483_228_800_500_000_000, is_leap: true }
