@@ -115,3 +115,8 @@ test "around a leap second, an event keeps its direction, its length and its oth
   length = to - from - if has_whole_leap_second { 1000 } else { 0 }
   expect event.latest - event.earliest == length * times.millisecond
 }
+
+test "two other columns may have the same name" {
+  timeline = read("service,earliest,latest,ID,id\nweb,{one},{two},7,8")
+  expect timeline.lanes["web"] == [seconds(1, 2)]
+}
