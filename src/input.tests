@@ -120,3 +120,44 @@ test "two other columns may have the same name" {
   timeline = read("service,earliest,latest,ID,id\nweb,{one},{two},7,8")
   expect timeline.lanes["web"] == [seconds(1, 2)]
 }
+
+// Another column, and where it goes among those that are there already.
+data OtherColumn { place: u8, name: Text, cell: Text, is_repeated: Bool }
+type OtherColumns = List<OtherColumn> where it.size <= 4
+
+test "other columns change nothing, whatever they're named and wherever they are" (
+  others: OtherColumns,
+) {
+  var names: List<Text> = ["service", "earliest", "latest"], cells: List<Text> = ["web", one, two]
+  for other in others {
+    if Column.from_name(other.name.trim().lower_ascii()) is not none { continue }
+
+    for _ in 0..if other.is_repeated { 2 } else { 1 } {
+      place = Int(other.place) % (names.size + 1)
+      names.insert(place, other.name)
+      cells.insert(place, other.cell)
+    }
+  }
+
+  var file = csv.Writer.for_programs(',')
+  file.write_row(names)
+  file.write_row(cells)
+  timeline = read(file.take_text())
+  expect timeline.lanes.keys() == ["web"] and timeline.lanes["web"] == [seconds(1, 2)]
+}
+
+test "a column that's used can't be repeated" {
+  name = each("service", " Earliest", "LATEST")
+  expect read("\nservice,earliest,latest,{name}\nweb,{one},{two},{two}") fails Mistake {
+    line: 2,
+    problem: :bad_csv(:duplicate_column),
+  }
+}
+
+test "a row needs a cell for each column, even one that's ignored" {
+  extra_cells = each("", ",a,b")
+  expect read("service,earliest,latest,note\nweb,{one},{two}{extra_cells}") fails Mistake {
+    line: 2,
+    problem: :bad_csv(:wrong_cell_count),
+  }
+}
