@@ -28,6 +28,7 @@
 - A blank `earliest` or `latest` is refused, since it could mean either "exact" or "unknown".
 - Each file needs its own header, whose names may be in any order and case. An empty file has no
   events. Files are read in the order they're given, and a repeated row is another event.
+- A header can't repeat `service`, `earliest` or `latest`, but may repeat any other name.
 - Spaces around a service's name are dropped. Names that differ in any other way, even in case, are
   different services.
 - A service that's named by `--lane` and has no events gets a blank lane.

@@ -68,26 +68,41 @@ fn read_rows(edit timeline: Timeline, text: Str) {
   claim if succeeds { last csv.Reader.next returned false }
   claim if succeeds { Timeline.add.calls.size == csv.Reader.next.calls.size - 2 }
 
-  var rows = csv.named_reader(text, ',')
-  rows.rename_columns(name => name.trim().lower_ascii())
-  if Column.all.first_where(column => not rows.names.has(column.name)) is some(column) {
-    fail mistake(rows, :missing_column(column))
-  }
+  // A `named_reader` would refuse a header that repeats any name, even one that isn't used.
+  var rows = csv.reader(text, ',')
+  if not rows.next() { panic("text that isn't blank has a row") }
+  header = Header.of(rows)
 
   while rows.next() {
-    service = service_name(cell(rows, :service)) else fail mistake(rows, :blank_service)
-    event = Interval.between(time_in(rows, :earliest), time_in(rows, :latest))
+    if rows.row.size != header.size { fail mistake(rows, :bad_csv(:wrong_cell_count)) }
+
+    service = service_name(header.cell(rows, :service)) else fail mistake(rows, :blank_service)
+    event = Interval.between(header.time(rows, :earliest), header.time(rows, :latest))
       else fail mistake(rows, :backward)
     timeline.add(service, event)
   }
 }
 
-fn cell(rows: csv.Reader, column: Column) -> Str {
-  rows.get(column.name) else panic("the header has every column")
+// How many cells each row has, and the place of each Column among them.
+data Header { size: Int, places: List<Int> }
+
+// Takes the current row as the header.
+fn Header.of(rows: csv.Reader) -> Header {
+  names = rows.row.map(name => name.trim().lower_ascii())
+  var places = List<Int>()
+  for column in Column.all {
+    place = names.find(column.name) else fail mistake(rows, :missing_column(column))
+    if names[place + 1..].has(column.name) { fail mistake(rows, :bad_csv(:duplicate_column)) }
+    places.push(place)
+  }
+
+  Header { size: names.size, places }
 }
 
-fn time_in(rows: csv.Reader, column: Column) -> Stamp {
-  times.parse(cell(rows, column).trim()) else fail mistake(rows, :bad_time(column))
+fn Header.cell(self, rows: csv.Reader, column: Column) -> Str { rows.row[@places[Int(column)]] }
+
+fn Header.time(self, rows: csv.Reader, column: Column) -> Stamp {
+  times.parse(@cell(rows, column).trim()) else fail mistake(rows, :bad_time(column))
 }
 
 fn mistake(rows: csv.Reader, take problem: Problem) -> Mistake {
