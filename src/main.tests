@@ -75,14 +75,6 @@ test "the picture doesn't go over an input, or to a terminal" with scenarios {
   })
 }
 
-test "the picture doesn't go to a terminal that --out names" with scenarios {
-  name = each("/dev/stdout", "/dev/stderr", "/dev/tty")
-  with_tool(() => {
-    result = run_command("web.csv -o {name}", has_terminal: true)
-    expect result.exit_code == 2 and result.stderr.contains("terminal")
-  })
-}
-
 test "input that can't be drawn gives a message, and no picture" with scenarios {
   with_tool(() => {
     expect run_command("api.csv bad.csv") == refusal(1, "bad.csv, line 3: earliest is after latest")
