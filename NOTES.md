@@ -39,5 +39,6 @@
   pixel. The tick's ends have the color of its exact events alone, and the band that of all the ink.
 - The darkest color stands for the fullest column in the picture, or for one event if that's more.
 - If all events are at one instant, each pixel is a millisecond.
-- The picture isn't printed to a terminal, or written to a file that's an input, whether either is
-  named or redirected. A run that fails leaves the file at `--out` as it was.
+- The picture isn't printed to a terminal, so `--out` can't name any device but `/dev/null`.
+- The picture isn't written to a file that's an input, whether either is named or redirected.
+- A run that fails leaves the file at `--out` as it was.

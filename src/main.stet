@@ -39,6 +39,14 @@ fn would_overwrite(file: cli.File?, out: cli.File?) -> Bool {
   source.kind is :file and source.is_same_file(destination)
 }
 
+// A terminal has many names, and only a standard stream can be asked whether it's one. So any
+// device that's named counts, except /dev/null.
+fn goes_to_terminal(out: cli.File?) -> Bool {
+  named = out else return Terminal.is_terminal(:output)
+  destination = io.stat(named.path()) else return false
+  destination.kind is :char_device and not io.is_same_file(named.path(), "/dev/null")
+}
+
 // Reads standard input if there's no file.
 fn read_events(edit timeline: Timeline, file: cli.File?, out: cli.File?) {
   claim if succeeds { input.read_into returned _ }
@@ -69,11 +77,18 @@ fn run(options: Options) {
 
   claim before read_events(_, file, _) { file == options.files.get(read_events.calls.size) }
 
-  if options.out is none and Terminal.is_terminal(:output) {
-    fail Failure {
-      exit_code: cannot_start,
-      message: "use --out, or redirect the picture to a file",
+  is_refused = goes_to_terminal(options.out) catch e {
+    fail Failure { exit_code: cannot_start, message: "{e}" }
+  }
+
+  if is_refused {
+    message = if options.out is none {
+      "use --out, or redirect the picture to a file"
+    } else {
+      "--out is a terminal or another device"
     }
+
+    fail Failure { exit_code: cannot_start, message }
   }
 
   var timeline = Timeline.new()
