@@ -77,6 +77,10 @@ fn run(options: Options) {
 
   claim before read_events(_, file, _) { file == options.files.get(read_events.calls.size) }
 
+  // There's no other way to print or save.
+  claim never uses Stdout except [io.save_or_print]
+  claim never uses files except [files.read, io.save_or_print]
+
   is_refused = goes_to_terminal(options.out) catch e {
     fail Failure { exit_code: cannot_start, message: "{e}" }
   }
