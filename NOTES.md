@@ -10,6 +10,10 @@
   logarithmic scale that all lanes share.
 - **Should the axis make room for a leap second?** Here it doesn't, so a time in one is drawn in a
   neighboring second. An event at 23:59:60.5 then appears after one at 00:00:00.1, with no warning.
+- **Should a vague event that fits in one pixel look less like a tick?** Here it's as dark as one,
+  and only shorter. That happens to a 30-second interval on an axis that spans a day.
+- **Should bad text in an ignored column stop the picture?** Here a stray quote, an unquoted comma
+  or a byte that isn't UTF-8 is refused with its line, even in a log message that's never drawn.
 
 ## Rules that must always hold
 1. Every event puts exactly the same amount of ink in its lane, however wide its interval is.
@@ -18,11 +22,12 @@
 4. Lanes are in the order in which their services were first named, whatever order the events
    arrive in.
 5. No event is left out or cut off. If a row can't be read, I'm told which, and get no picture.
-6. A vague event looks like a smear, and never like a spike.
+6. A vague event looks like a smear, and never like a spike. See the question above on narrow ones.
 
 ## Other rules
 - An interval includes both of its ends. A pixel is inside it if it holds any time in it.
 - Times are kept to the nanosecond, and finer digits are dropped. A time with no offset is refused.
+  An offset may also be written as `+05` or `+0530`.
 - A time in a leap second is drawn in the second after it. But an event that begins in one and ends
   after it is drawn from the second before, so that it keeps its length.
 - A blank `earliest` or `latest` is refused, since it could mean either "exact" or "unknown".
