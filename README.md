@@ -28,8 +28,8 @@ The axis covers all the events, and is labeled in UTC. The key below it shows ho
 of ink each color stands for.
 
 It exits with 1 if a row is wrong or there are no events, and with 3 if the picture couldn't be
-written. It exits with 2 for a wrong option, a file that can't be read, or a picture that would go to
-a terminal or over an input.
+written. It exits with 2 for a wrong option, a file that can't be read, or a picture that would go
+to a terminal or over an input.
 
 ## What's proved
 

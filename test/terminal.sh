@@ -32,7 +32,8 @@ done
 expect_exit 2 "--out /dev/tty > printed.ppm"
 expect_exit 0 "--out /dev/null"
 
-for words in '--out saved.ppm' '--out /dev/stdout > saved.ppm' '--out /dev/stdout | cat > saved.ppm'; do
+for words in '--out saved.ppm' '--out /dev/stdout > saved.ppm' \
+  '--out /dev/stdout | cat > saved.ppm'; do
   rm -f saved.ppm
   expect_exit 0 "$words"
   cmp expected.ppm saved.ppm
