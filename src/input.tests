@@ -72,6 +72,14 @@ test "an event that ends in a leap second can't begin after it" {
   }
 }
 
+test "a leap second before the year 0 is refused, as other times then are" {
+  earliest = each("0000-01-01T05:29:59+05:30", "0000-01-01T05:29:60+05:30")
+  expect read("{header}web,{earliest},{one}") fails Mistake {
+    line: 2,
+    problem: :bad_time(:earliest),
+  }
+}
+
 // The five seconds around a leap second, as they're written in UTC and in another zone.
 const seconds_in_utc = [
   "2016-12-31T23:59:58",
