@@ -12,7 +12,7 @@ pub type Time = i128 where -62_167_219_200_000_000_000 <= it < 253_402_300_800_0
 pub data Interval { earliest: Time, latest: Time } where earliest <= latest
 
 // A time as it was written. The axis has no leap seconds, so if it's in one, `time` is in the next.
-pub data Stamp { time: Time, is_leap: Bool }
+pub data Stamp { time: Time, is_leap: Bool } where not is_leap or Time.of(time - second) is not none
 
 // Reads an RFC 3339 timestamp, such as 2027-01-07T14:03:20.5Z.
 pub fn parse(text: Str) -> Stamp? {
@@ -21,7 +21,12 @@ pub fn parse(text: Str) -> Stamp? {
 
   // The seconds are always at this place in the text, and no offset changes them.
   is_leap = text.bytes[17..19] == "60".bytes
-  Stamp { time: i128(seconds) * second + nanoseconds, is_leap }
+  at = i128(seconds) * second + nanoseconds
+
+  // With an offset, a leap second can be the last of the year before 0.
+  if is_leap and Time.of(at - second) is none { return none }
+
+  Stamp { time: at, is_leap }
 }
 
 // A number for the second that a stamp is in. They're in order, and a leap second has its own.
@@ -35,6 +40,7 @@ fn Stamp.is_after(self, other: Stamp) -> Bool {
 
 // Returns none if `earliest` is after `latest`.
 pub fn Interval.between(earliest: Stamp, latest: Stamp) -> Interval? {
+  claim never panics
   claim (result is none) == earliest.is_after(latest)
 
   // A vague event never becomes a tick, and only a time in a leap second is moved.
