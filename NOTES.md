@@ -1,38 +1,44 @@
 # Notes
 
 ## Open questions
-- **What is "one pixel" in a lane that's many pixels tall?** Here a lane is one row of ink that's
-  stretched to the lane's height, so an exact event fills one column of pixels.
-- **Where is a service "first named"?** Here it's in a `--lane` option, or else in the first row of
-  input that mentions it. The times of the events play no part.
-- **Should a color be proportional to its ink?** Here it isn't, since an event that's spread over
-  500 pixels would be invisible beside a tick. The ink adds up exactly, and its color follows a
-  logarithmic scale that all lanes share.
-- **Should the axis make room for a leap second?** Here it doesn't, so a time in one is drawn in a
-  neighboring second. An event at 23:59:60.5 then appears after one at 00:00:00.1, with no warning.
-- **Should a vague event that fits in one pixel look less like a tick?** Here it's as dark as one,
-  and only shorter. That happens to a 30-second interval on an axis that spans a day.
-- **Should bad text in an ignored column stop the picture?** Here a stray quote, an unquoted comma
-  or a byte that isn't UTF-8 is refused with its line, even in a log message that's never drawn.
+- **Should a window see a leap second that the axis doesn't?** Here it doesn't: an event is counted
+  where it's drawn, so that the figures match the picture. An event at 23:59:60.5 is then inside a
+  window from 00:00:00, and a window from 23:59:60.5 that runs on past the leap second begins at
+  23:59:59.5, as a row does. An end that's left out is also taken from where the events are drawn.
+- **Does an instant hold any of a vague event's ink?** Here it doesn't, since it has no area. So an
+  event that only touches the window, or a window of one instant, adds to `possible` and not to
+  `inside`, even if the event is a nanosecond long.
 
 ## Rules that must always hold
-1. Every event puts exactly the same amount of ink in its lane, however wide its interval is.
-2. No pixel outside an event's interval gets any of its ink.
-3. An exact event puts all of its ink in the one pixel that holds its time.
+1. Every event has exactly the same amount of ink, however wide its interval is. Whatever the
+   window, its ink before, inside and after it adds up to exactly one event.
+2. No pixel outside an event's interval gets any of its ink, and nor does a part (before, inside or
+   after) where it can't have happened.
+3. An exact event is wholly in one part. Inside the window, it puts all of its ink in the one pixel
+   that holds its time.
 4. Lanes are in the order in which their services were first named, whatever order the events
    arrive in.
-5. No event is left out or cut off. If a row can't be read, I'm told which, and get no picture.
-6. A vague event looks like a smear, and never like a spike. See the question above on narrow ones.
+5. No event is left out, and what isn't drawn is counted. If a row can't be read, I'm told which,
+   and get no picture or counts.
+6. A vague event looks like a smear, and never like a spike, unless it fits in a pixel or two. It
+   never gets a tick, however little of it is inside the window.
+7. The ink that's drawn in a lane is exactly its `inside` ink, before rounding.
 
 ## Other rules
+- A lane is one row of ink that's stretched to the lane's height, so "one pixel" is one column.
+- A service is first named in a `--lane` option, or else in the first row of input that mentions it.
+  The times of the events play no part.
 - An interval includes both of its ends. A pixel is inside it if it holds any time in it.
 - Times are kept to the nanosecond, and finer digits are dropped. A time with no offset is refused.
   An offset may also be written as `+05` or `+0530`.
-- A time in a leap second is drawn in the second after it. But an event that begins in one and ends
-  after it is drawn from the second before, so that it keeps its length.
+- The axis makes no room for a leap second, and a time in one is drawn in the second after it, with
+  no warning. But an event that begins in one and ends after it is drawn from the second before, so
+  that it keeps its length.
 - A blank `earliest` or `latest` is refused, since it could mean either "exact" or "unknown".
 - Each file needs its own header, whose names may be in any order and case. An empty file has no
   events. Files are read in the order they're given, and a repeated row is another event.
+- A stray quote, an unquoted comma or a byte that isn't UTF-8 is refused with its line, even in a
+  column that's ignored.
 - A header can't repeat `service`, `earliest` or `latest`, but may repeat any other name.
 - Spaces around a service's name are dropped. Names that differ in any other way, even in case, are
   different services.
@@ -42,8 +48,28 @@
 - A gradient fades in over the first third of its interval, and out over the last third.
 - A tick reaches above and below its lane's band. A vague event never does, even if it fits in one
   pixel. The tick's ends have the color of its exact events alone, and the band that of all the ink.
+- A vague event that fits in one pixel is as dark as a tick, and only shorter.
+- Color follows a logarithmic scale that all lanes share, and isn't proportional to ink.
 - The darkest color stands for the fullest column in the picture, or for one event if that's more.
-- If all events are at one instant, each pixel is a millisecond.
-- The picture isn't printed to a terminal, so `--out` can't name any device but `/dev/null`.
-- The picture isn't written to a file that's an input, whether either is named or redirected.
+- If the window is one instant, or there's none and all events are at one instant, each pixel is a
+  millisecond.
+- `--from` and `--to` are read as a row's `earliest` and `latest` are. If both are given, a window
+  that ends before it starts is refused before any input is read.
+- With a window, every row is still checked and every service keeps its lane and its place. A window
+  may hold no events, but the input may not.
+- An event's ink is divided at the window's ends by the area under its whole gradient, to the
+  nearest unit, whatever `--width` is. A figure is the sum of those units, rounded to two decimals
+  with halves up.
+- A window's axis is that of a log that spans just the window, and its ends stay blank. Only the ink
+  inside is drawn, and only that sets the color scale.
+- A cut smear reaches the window's edge at the strength that it has there. It takes no longer to
+  draw than one that just fills the window.
+- A lane has a `before` or `after` figure if any of its events reaches that way, even if it's 0.00.
+  The figures are outside the axis, and cover no ink or name.
+- With neither `--from` nor `--to`, the picture has no figures, and its title gives no window.
+- `--counts` writes a name as it was read, even to a terminal, and quotes it only if it holds a
+  comma, a quote, a line feed or a carriage return.
+- The picture isn't printed to a terminal, though the counts may be. For either, `--out` can't name
+  any device but `/dev/null`.
+- Neither is written to a file that's an input, whether the files are named or redirected.
 - A run that fails leaves the file at `--out` as it was.
