@@ -18,6 +18,15 @@ fn density(position: F32) -> F32 {
   smoothstep(0, fade, position) * smoothstep(1, 1 - fade, position)
 }
 
+// The fraction of the area under `density` that's before a position. Each fading third has a
+// quarter. This needs an F64, since it has to be right to a billionth.
+pub fn area_before(position: F64) -> F64 {
+  if position > 0.5 { return 1 - area_before(1 - position) }
+
+  thirds = 3 * position
+  if thirds < 1 { thirds.powi(3) / 2 - thirds.powi(4) / 4 } else { thirds / 2 - 0.25 }
+}
+
 // Weighs the stretch between two positions in an interval.
 fn weigh(from: F64, to: F64) -> Weight {
   area = (to - from) * F64(density(F32((from + to) / 2)))

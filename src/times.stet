@@ -59,6 +59,15 @@ pub fn Interval.between(earliest: Stamp, latest: Stamp) -> Interval? {
 
 pub fn Interval.is_exact(self) -> Bool { @earliest == @latest }
 
+pub fn Interval.contains(self, other: Interval) -> Bool {
+  @earliest <= other.earliest and other.latest <= @latest
+}
+
+// Whether any time is in both.
+pub fn Interval.meets(self, other: Interval) -> Bool {
+  @earliest <= other.latest and other.earliest <= @latest
+}
+
 expect parse("1970-01-01T00:00:01.000000002Z")?.time == 1_000_000_002
 expect parse("1970-01-01T01:00:00+01:00")?.time == 0
 expect parse("1969-12-31T23:59:59.5Z")?.time == -500_000_000
