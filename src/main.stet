@@ -1,8 +1,9 @@
-// The command: it reads events from CSV files, and prints or saves a picture of them.
+// The command: it reads events from CSV files, and prints or saves a picture of them, or counts.
 import cli
 import io
 import system
 import ./axis { Width }
+import ./counts
 import ./input
 import ./picture
 import ./plot { Plot }
@@ -13,7 +14,8 @@ import ./timeline { Timeline }
 data Options {
   files: List<cli.File>,
   lanes: List<Text>,    // put this service's lane next, ahead of those in the input
-  out: cli.File?,       // save the picture here, instead of printing it
+  counts: Bool,         // write each lane's figures as CSV, in place of the picture
+  out: cli.File?,       // save the picture or the counts here, instead of printing them
   width: Width = 1200,  // the width of the time axis, in pixels
 }
 
@@ -31,7 +33,7 @@ const bad_input = 1
 const cannot_start = 2
 const output_lost = 3
 
-// Whether the picture would go to the file that this input is read from. With no name, either is a
+// Whether the output would go to the file that this input is read from. With no name, either is a
 // standard stream, which may have been redirected. A terminal or a socket can safely be both.
 fn would_overwrite(file: cli.File?, out: cli.File?) -> Bool {
   source = io.stat(file?.path() else "/dev/stdin") else return false
@@ -81,7 +83,9 @@ fn run(options: Options) {
   claim never uses Stdout except [io.save_or_print]
   claim never uses files except [files.read, io.save_or_print]
 
-  is_refused = goes_to_terminal(options.out) catch e {
+  // The counts may be printed on a terminal, but --out keeps a picture's rules.
+  prints_text = options.counts and options.out is none
+  is_refused = (not prints_text and goes_to_terminal(options.out)) catch e {
     fail Failure { exit_code: cannot_start, message: "{e}" }
   }
 
@@ -105,10 +109,19 @@ fn run(options: Options) {
   if options.files.is_empty() { read_events(edit timeline, none, options.out) }
   for file in options.files { read_events(edit timeline, file, options.out) }
 
-  plot = Plot.of(timeline, options.width)
+  extent = timeline.extent()
     else fail Failure { exit_code: bad_input, message: "there are no events to draw" }
-  io.save_or_print(options.out?.path(), add => picture.write_ppm(plot, add)) catch e {
-    fail Failure { exit_code: output_lost, message: "couldn't write the picture: {e}" }
+  {
+    if options.counts {
+      text = counts.to_csv(timeline, extent)
+      io.save_or_print(options.out?.path(), add => add(text))
+    } else {
+      plot = Plot.of(timeline, options.width) else panic("there are events")
+      io.save_or_print(options.out?.path(), add => picture.write_ppm(plot, add))
+    }
+  } catch e {
+    output = if options.counts { "counts" } else { "picture" }
+    fail Failure { exit_code: output_lost, message: "couldn't write the {output}: {e}" }
   }
 }
 

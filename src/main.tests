@@ -116,6 +116,47 @@ test "a reader that goes away ends the tool with 141" with scenarios {
   })
 }
 
+const counts_header = "service,events,certain,possible,before,inside,after\n"
+
+fn counted(rows: [Str]) -> CommandResult {
+  CommandResult { stdout: counts_header + rows.map(row => "{row}\n").join("") }
+}
+
+test "--counts gives a row for each lane, and with no window everything is inside" with scenarios {
+  with_tool(() => {
+    write_file(
+      "a.csv",
+      header
+        + "\"web, \"\"eu\"\"\",2027-01-07T14:03:00Z,2027-01-07T14:03:09Z\n"
+        + "café,2027-01-07T14:03:05Z,2027-01-07T14:03:05Z\n",
+    )
+    write_file(
+      "b.csv",
+      header
+        + "db,2027-01-07T14:02:00Z,2027-01-07T14:04:00Z\n"
+        + "café,2027-01-07T14:03:05Z,2027-01-07T14:03:05Z\n",
+    )
+    expect run_command("--counts --lane quiet --lane db a.csv b.csv") == counted([
+      "quiet,0,0,0,0.00,0.00,0.00",
+      "db,1,1,1,0.00,1.00,0.00",
+      "\"web, \"\"eu\"\"\",1,1,1,0.00,1.00,0.00",
+      "café,2,2,2,0.00,2.00,0.00",
+    ])
+  })
+}
+
+test "the counts are saved as a picture is, and never over an input" with scenarios {
+  with_tool(() => {
+    expect run_command("--counts web.csv -o out.csv") == CommandResult {}
+    expect run_command("--counts bad.csv -o out.csv").exit_code == 1
+    expect run_command("--counts -l web -o out.csv") == refusal(1, "there are no events to draw")
+    expect read_file("out.csv") == "{counts_header}web,1,1,1,0.00,1.00,0.00\n"
+
+    expect run_command("--counts web.csv -o web.csv") == refusal(2, "--out is one of the inputs")
+    expect read_file("web.csv") == header + web_row
+  })
+}
+
 type Name = Int where 0 <= it <= 2
 const names = ["web", "Web", "api"]
 

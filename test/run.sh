@@ -51,6 +51,13 @@ expect_exit 2 "$PROGRAM" events.csv out
 expect_exit 3 "$PROGRAM" events.csv --out missing/saved.ppm
 expect_text err "couldn't write the picture"
 
+expect_exit 3 "$PROGRAM" events.csv --counts --out missing/saved.csv
+expect_text err "couldn't write the counts"
+
+# The counts would be added to the log.
+expect_exit 2 sh -c '"$PROGRAM" events.csv --counts >> events.csv'
+[ $(wc -l < events.csv) -eq 3 ]
+
 expect_exit 2 "$PROGRAM" missing
 expect_text err 'no such file or folder'
 

@@ -1,6 +1,6 @@
 #!/bin/sh
 # Runs $PROGRAM on a real terminal. No name for the terminal gets the picture, and the other places
-# that --out can name still do.
+# that --out can name still do. The counts may be printed there.
 set -eu
 
 if ! script -qec true /dev/null < /dev/null > /dev/null 2>&1; then
@@ -27,7 +27,11 @@ expect_exit() {
 
 for name in /dev/stdin /dev/stdout /dev/stderr /dev/fd/1 /dev/tty '$(tty)' link; do
   expect_exit 2 "--out $name"
+  expect_exit 2 "--counts --out $name"
 done
+
+expect_exit 0 --counts
+grep -q '^api,1,1,1,0.00,1.00,0.00' screen
 
 expect_exit 2 "--out /dev/tty > printed.ppm"
 expect_exit 0 "--out /dev/null"

@@ -1,0 +1,58 @@
+// Counts what a window holds of each lane, and writes those figures as CSV.
+import decimal
+import ./ink { Parts }
+import ./timeline { Timeline }
+import ./times { Interval }
+
+// `certain` events are wholly in the window, and `possible` ones have some time in it. The last
+// three are units of ink.
+pub data Counts { events: Int, certain: Int, possible: Int, before: Int, inside: Int, after: Int }
+
+pub fn Counts.of(window: Interval, events: [Interval]) -> Counts {
+  claim result.events == events.size
+  claim result.before + result.inside + result.after == events.size * ink.per_event
+
+  // The ink inside is never less than what's certain, or more than what's possible.
+  claim result.certain * ink.per_event <= result.inside <= result.possible * ink.per_event
+
+  Counts {
+    events: events.size,
+    certain: events.count(event => window.contains(event)),
+    possible: events.count(event => window.meets(event)),
+    before: events.sum(event => Int(Parts.of(window, event).before)),
+    inside: events.sum(event => Int(Parts.of(window, event).inside)),
+    after: events.sum(event => Int(Parts.of(window, event).after)),
+  }
+}
+
+// Writes units of ink as events' worth, to two decimals.
+pub fn figure(units: Int) -> Text { decimal.text(hundredths(units), 2) }
+
+fn hundredths(units: Int) -> Int {
+  require units >= 0
+
+  // It's the nearest, and a half goes up.
+  claim (2 * result - 1) * ink.per_event <= 200 * units < (2 * result + 1) * ink.per_event
+
+  hundredth = ink.per_event / 100
+  (units + hundredth / 2) / hundredth
+}
+
+// Returns a header, and then a row for each lane.
+pub fn to_csv(timeline: Timeline, window: Interval) -> Text {
+  var text = "service,events,certain,possible,before,inside,after\n"
+  for service, events in timeline.lanes {
+    counts = Counts.of(window, events)
+    text.add("{cell(service)},{counts.events},{counts.certain},{counts.possible},")
+    text.add("{figure(counts.before)},{figure(counts.inside)},{figure(counts.after)}\n")
+  }
+
+  text
+}
+
+const needs_quotes = ascii_set(",\"\n\r")
+
+// A `csv.Writer` would quote some other names too, such as `\.`.
+fn cell(name: Str) -> Text {
+  if name.find_in(needs_quotes) is none { name } else { "\"{name.replace("\"", "\"\"")}\"" }
+}

@@ -1,0 +1,44 @@
+const header = "service,events,certain,possible,before,inside,after\n"
+
+expect figure(0) == "0.00"
+expect figure(4_999_999) == "0.00"
+expect figure(5_000_000) == "0.01"
+expect figure(125_000_000) == "0.13"
+expect figure(1_234_995_000_000) == "1235.00"
+
+fn milliseconds(earliest: Int, latest: Int) -> Interval {
+  Interval { earliest: earliest * times.millisecond, latest: latest * times.millisecond }
+}
+
+fn csv_of(service: Str, events: [Interval], window: Interval) -> Text {
+  var timeline = Timeline.new()
+  for event in events { timeline.add(service, event) }
+  to_csv(timeline, window)
+}
+
+test "a figure that's exactly halfway goes up, even for a short event" {
+  // These have 0.425, 0.15 and 0.425 of the event.
+  scale = each(1, 50, 1_000_000)
+  expect csv_of("web", [milliseconds(0, 20 * scale)], milliseconds(9 * scale, 11 * scale))
+    == "{header}web,1,0,1,0.43,0.15,0.43\n"
+}
+
+test "ink is summed before it's rounded" {
+  // Each event has 0.0015 inside.
+  events = List.filled(10, milliseconds(0, 1000))
+  expect csv_of("web", events, milliseconds(500, 501)) == "{header}web,10,0,10,5.00,0.02,4.99\n"
+}
+
+fn expect_written_plainly(name: Str) {
+  is_quoted = name.has(',') or name.has('"') or name.has('\n') or name.has('\r')
+  written = if is_quoted { "\"{name.replace("\"", "\"\"")}\"" } else { "{name}" }
+  expect csv_of(name, [milliseconds(0, 0)], milliseconds(0, 0))
+    == "{header}{written},1,1,1,0.00,1.00,0.00\n"
+}
+
+test "a name is quoted only if it holds a comma, a quote or a line break" {
+  for name in ["a,b", "a\"b", "a\nb", "a\rb", "a\r\nb"] { expect_written_plainly(name) }
+  for name in ["a b", "a\tb", "a;b", "=a", "\\.", "\u{feff}a"] { expect_written_plainly(name) }
+}
+
+test "any name is written as it was read" (name: Text) { expect_written_plainly(name) }
