@@ -27,30 +27,35 @@ pub fn area_before(position: F64) -> F64 {
   if thirds < 1 { thirds.powi(3) / 2 - thirds.powi(4) / 4 } else { thirds / 2 - 0.25 }
 }
 
-// Weighs the stretch between two positions in an interval.
-fn weigh(from: F64, to: F64) -> Weight {
-  area = (to - from) * F64(density(F32((from + to) / 2)))
+// Weighs a stretch by its length, and by the position of its middle in the event's interval.
+fn weigh(length: F64, middle: F64) -> Weight {
+  area = length * F64(density(F32(middle)))
   (area * max_weight).to_int_clamped(1, max_weight)
 }
 
-// Returns a weight for each column that the event's interval touches, from left to right. A column
-// that's partly outside the interval is weighed by the part that's inside.
-pub fn weights(axis: Axis, event: Interval) -> List<Weight> {
-  require axis.covers(event)
-  claim result.size == axis.column_of(event.latest) - axis.column_of(event.earliest) + 1
+// Returns a weight for each column that `shown` touches, from left to right. That's all or part of
+// the event's interval. A column that's partly outside it is weighed by the part that's inside.
+pub fn weights(axis: Axis, event: Interval, shown: Interval) -> List<Weight> {
+  require axis.covers(shown)
+  claim result.size == axis.column_of(shown.latest) - axis.column_of(shown.earliest) + 1
 
-  first = axis.column_of(event.earliest)
-  count = axis.column_of(event.latest) - first + 1
+  first = axis.column_of(shown.earliest)
+  count = axis.column_of(shown.latest) - first + 1
 
   // Positions are measured from the first column's right edge, which is inside the interval if it
   // matters at all. Its left edge may be so far away that a float would lose the whole interval.
-  length = F64(event.latest - event.earliest + 1)
-  first_edge = F64(axis.start_of(first + 1) - event.earliest) / length
+  length = F64(shown.latest - shown.earliest + 1)
+  first_edge = F64(axis.start_of(first + 1) - shown.earliest) / length
   column_length = F64(axis.step) / length
+
+  // They go from 0 to 1 across what's shown, but the density is that of the whole event's gradient.
+  whole_length = F64(event.latest - event.earliest + 1)
+  hidden_part = F64(shown.earliest - event.earliest) / whole_length
+  shown_part = length / whole_length
 
   List.filled_by(count, index => {
     from = if index == 0 { 0.0 } else { first_edge + F64(index - 1) * column_length }
     to = if index == count - 1 { 1.0 } else { first_edge + F64(index) * column_length }
-    weigh(from, to)
+    weigh(to - from, hidden_part + shown_part * ((from + to) / 2))
   })
 }

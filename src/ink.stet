@@ -1,5 +1,5 @@
-// Divides each event's ink at the ends of a window, and shares it out among the columns of its
-// lane.
+// Divides each event's ink at the ends of a window, and shares out the part that's inside among the
+// columns of its lane.
 import ./axis { Axis }
 import ./gradient { Weight }
 import ./times { Interval, Time }
@@ -44,86 +44,103 @@ fn ink_until(event: Interval, at: Time) -> Units {
 }
 
 // The ink that one event leaves in a column, whatever other events there are.
-pub spec fn share(axis: Axis, event: Interval, column: Int) -> Int {
-  if not axis.covers(event) { return 0 }
+pub spec fn share(axis: Axis, window: Interval, event: Interval, column: Int) -> Int {
+  if not axis.covers(window) or not window.meets(event) { return 0 }
 
-  portion(gradient.weights(axis, event), column - axis.column_of(event.earliest))
+  shown = window.overlap(event)
+  weights = gradient.weights(axis, event, shown)
+  portion(Parts.of(window, event).inside, weights, column - axis.column_of(shown.earliest))
 }
 
-// The part of an event's ink that goes to the weight at `index`, or 0 if there's no such weight.
-spec fn portion(weights: [Weight], index: Int) -> Int {
-  ink_before(weights, index + 1) - ink_before(weights, index)
+// The part of `total` that goes to the weight at `index`, or 0 if there's no such weight.
+spec fn portion(total: Units, weights: [Weight], index: Int) -> Int {
+  ink_before(total, weights, index + 1) - ink_before(total, weights, index)
 }
 
 // The weights before `index` get their fraction of the ink, rounded down.
-spec fn ink_before(weights: [Weight], index: Int) -> Int {
+spec fn ink_before(total: Units, weights: [Weight], index: Int) -> Int {
   if index <= 0 { return 0 }
-  if index >= weights.size { return per_event }
+  if index >= weights.size { return total }
 
-  per_event * weights[..index].sum() / weights.sum()
+  total * weights[..index].sum() / weights.sum()
 }
 
-// Each event has a whole event's ink to itself. A column holds just the sum of these shares, so no
-// event can lend its ink to another.
-pub proof fn each_event_has_its_own_ink(axis: Axis, event: Interval) {
-  require axis.covers(event)
-  claim range_list(0, axis.width).sum(column => share(axis, event, column)) == per_event
-  claim every column in 0..axis.width { share(axis, event, column) >= 0 }
+// Whether a column holds any time that's in both the window and the event's interval.
+pub spec fn may_ink(axis: Axis, window: Interval, event: Interval, column: Int) -> Bool {
+  earliest = max(window.earliest, event.earliest)
+  latest = min(window.latest, event.latest)
+  earliest <= latest and axis.overlaps(column, earliest, latest)
+}
 
-  // None of it is outside the interval.
+// Each event has all of its inside ink to itself. A column holds just the sum of these shares, so
+// no event can lend its ink to another.
+pub proof fn each_event_has_its_own_ink(axis: Axis, window: Interval, event: Interval) {
+  require axis.covers(window)
+  claim range_list(0, axis.width).sum(column => share(axis, window, event, column))
+    == Parts.of(window, event).inside
+  claim every column in 0..axis.width { share(axis, window, event, column) >= 0 }
+
+  // None of it is outside the interval, or the window.
   claim every column in 0..axis.width {
-    axis.overlaps(column, event.earliest, event.latest) or share(axis, event, column) == 0
+    may_ink(axis, window, event, column) or share(axis, window, event, column) == 0
   }
 
   // An exact event's is all in the column that holds its time.
   claim every column in 0..axis.width {
-    if event.earliest == event.latest and axis.overlaps(column, event.earliest, event.latest) {
-      share(axis, event, column) == per_event
+    if event.earliest == event.latest and may_ink(axis, window, event, column) {
+      share(axis, window, event, column) == per_event
     }
   }
 
-  first = axis.column_of(event.earliest)
-  weights = gradient.weights(axis, event)
-  portions_add_up(weights, first, axis.width)
-  prove every column in 0..axis.width { portion(weights, column - first) >= 0 } by {
-    portion_is_not_negative(weights, column - first)
+  if window.meets(event) {
+    shown = window.overlap(event)
+    inside = Parts.of(window, event).inside
+    first = axis.column_of(shown.earliest)
+    weights = gradient.weights(axis, event, shown)
+    portions_add_up(inside, weights, first, axis.width)
+    prove every column in 0..axis.width { portion(inside, weights, column - first) >= 0 } by {
+      portion_is_not_negative(inside, weights, column - first)
+    }
   }
 }
 
 // Returns the ink that a lane's events leave in each column.
-pub fn of_events(axis: Axis, events: [Interval]) -> List<Int> {
-  require events.all(event => axis.covers(event))
+pub fn of_events(axis: Axis, window: Interval, events: [Interval]) -> List<Int> {
+  require axis.covers(window)
   claim result.size == axis.width
-  claim result.sum() == events.size * per_event
-  claim every column, units in result { units == events.sum(event => share(axis, event, column)) }
+  claim result.sum() == events.sum(event => Parts.of(window, event).inside)
   claim every column, units in result {
-    units == 0 or any event in events { axis.overlaps(column, event.earliest, event.latest) }
+    units == events.sum(event => share(axis, window, event, column))
+  }
+
+  claim every column, units in result {
+    units == 0 or any event in events { may_ink(axis, window, event, column) }
   }
 
   var columns = List.filled(axis.width, 0)
   for index, event in events {
     invariant columns.size == axis.width
     invariant every column, units in columns {
-      units == events[..index].sum(done => share(axis, done, column))
+      units == events[..index].sum(done => share(axis, window, done, column))
     }
 
-    add_event(edit columns, axis, event)
+    add_event(edit columns, axis, window, event)
   }
 
   columns
 }
 
-fn add_event(edit columns: List<Int>, axis: Axis, event: Interval) {
-  require columns.size == axis.width and axis.covers(event)
+fn add_event(edit columns: List<Int>, axis: Axis, window: Interval, event: Interval) {
+  require columns.size == axis.width and axis.covers(window)
   claim columns.size == axis.width
-  claim columns.sum() == (old columns).sum() + per_event
+  claim columns.sum() == (old columns).sum() + Parts.of(window, event).inside
   claim every column, units in columns {
-    units == (old columns)[column] + share(axis, event, column)
+    units == (old columns)[column] + share(axis, window, event, column)
   }
 
-  // No ink lands outside the interval, and none is taken from another event.
+  // No ink lands outside the interval or the window, and none is taken from another event.
   claim every column, units in columns {
-    if axis.overlaps(column, event.earliest, event.latest) {
+    if may_ink(axis, window, event, column) {
       units >= (old columns)[column]
     } else {
       units == (old columns)[column]
@@ -132,33 +149,37 @@ fn add_event(edit columns: List<Int>, axis: Axis, event: Interval) {
 
   // An exact event's ink is all in the column that holds its time.
   claim every column, units in columns {
-    if event.earliest == event.latest and axis.overlaps(column, event.earliest, event.latest) {
+    if event.earliest == event.latest and may_ink(axis, window, event, column) {
       units == (old columns)[column] + per_event
     }
   }
 
-  first = axis.column_of(event.earliest)
-  for index, units in split(gradient.weights(axis, event)) { columns[first + index] += units }
+  if not window.meets(event) { return }
+
+  shown = window.overlap(event)
+  first = axis.column_of(shown.earliest)
+  shares = split(Parts.of(window, event).inside, gradient.weights(axis, event, shown))
+  for index, units in shares { columns[first + index] += units }
 }
 
-// Splits one event's ink in proportion to the weights. What's left over from each division is
-// carried to the next, so nothing is lost to rounding.
-fn split(weights: [Weight]) -> List<Int> {
+// Splits some of an event's ink in proportion to the weights. What's left over from each division
+// is carried to the next, so nothing is lost to rounding.
+fn split(total: Units, weights: [Weight]) -> List<Int> {
   require weights.size > 0
-  claim result.size == weights.size and result.sum() == per_event
+  claim result.size == weights.size and result.sum() == total
   claim every units in result { units >= 0 }
-  claim every index, units in result { units == portion(weights, index) }
+  claim every index, units in result { units == portion(total, weights, index) }
 
   whole: Int = weights.sum()
   var shares = List<Int>(), carry = 0
   shares.reserve(weights.size)
   for index, weight in weights {
     invariant 0 <= carry < whole
-    invariant shares.sum() * whole + carry == per_event * weights[..index].sum()
-    invariant shares.sum() == ink_before(weights, index)
-    invariant every done, units in shares { units == portion(weights, done) }
+    invariant shares.sum() * whole + carry == total * weights[..index].sum()
+    invariant shares.sum() == ink_before(total, weights, index)
+    invariant every done, units in shares { units == portion(total, weights, done) }
 
-    due = per_event * weight + carry
+    due = total * weight + carry
     shares.push(due / whole)
     carry = due % whole
   }
@@ -166,14 +187,14 @@ fn split(weights: [Weight]) -> List<Int> {
   shares
 }
 
-proof fn portions_add_up(weights: [Weight], first: Int, end: Int) {
+proof fn portions_add_up(total: Units, weights: [Weight], first: Int, end: Int) {
   require 0 <= first and 0 <= end
-  claim range_list(0, end).sum(column => portion(weights, column - first))
-    == ink_before(weights, end - first)
+  claim range_list(0, end).sum(column => portion(total, weights, column - first))
+    == ink_before(total, weights, end - first)
 
-  if end > 0 { portions_add_up(weights, first, end - 1) }
+  if end > 0 { portions_add_up(total, weights, first, end - 1) }
 }
 
-proof fn portion_is_not_negative(weights: [Weight], index: Int) {
-  claim portion(weights, index) >= 0
+proof fn portion_is_not_negative(total: Units, weights: [Weight], index: Int) {
+  claim portion(total, weights, index) >= 0
 }

@@ -4,11 +4,18 @@ import ./times { Time }
 // Column 3 of this axis holds the times from 30 to 39.
 const tens = Axis { start: 0, step: 10, width: 600 }
 
-fn ink_between(earliest: Time, latest: Time) -> List<Int> {
-  of_events(tens, [Interval { earliest, latest }])
+// The ink of some events, in a window that holds them all.
+fn uncut(axis: Axis, events: [Interval]) -> List<Int> {
+  earliest = events.map(event => event.earliest).min() else 0
+  latest = events.map(event => event.latest).max() else 0
+  of_events(axis, Interval { earliest, latest }, events)
 }
 
-expect split([1, 1, 1]) == [333_333_333, 333_333_333, 333_333_334]
+fn ink_between(earliest: Time, latest: Time) -> List<Int> {
+  uncut(tens, [Interval { earliest, latest }])
+}
+
+expect split(per_event, [1, 1, 1]) == [333_333_333, 333_333_333, 333_333_334]
 
 test "an event that's exact, or within one column, puts all its ink there" {
   (earliest, latest) = each((30, 30), (39, 39), (30, 39), (34, 35))
@@ -23,7 +30,7 @@ test "a column that's barely in the interval gets little of the ink" {
 
 test "two nanoseconds across the edge of a vast column are split evenly" {
   vast = Axis { start: -500_000_000_000_000_000, step: 500_000_000_000_000_000, width: 600 }
-  columns = of_events(vast, [Interval { earliest: -1, latest: 0 }])
+  columns = uncut(vast, [Interval { earliest: -1, latest: 0 }])
   expect columns[..3] == [per_event / 2, per_event / 2, 0]
 }
 
@@ -44,7 +51,7 @@ test "any event's ink adds up, stays in its interval and has no spike" (
 ) {
   extent = Interval { earliest: min(event.earliest, other), latest: max(event.latest, other) }
   axis = Axis.covering(extent, width)
-  columns = of_events(axis, [event])
+  columns = uncut(axis, [event])
   expect columns.sum() == per_event
 
   length = event.latest - event.earliest + 1
@@ -59,10 +66,10 @@ test "any event's ink adds up, stays in its interval and has no spike" (
 
 test "a lane's ink is the sum of its events' ink, in any order" {
   (a, b) = (Interval { earliest: 5, latest: 2000 }, Interval { earliest: 777, latest: 5999 })
-  (ink_a, ink_b) = (of_events(tens, [a]), of_events(tens, [b]))
+  (ink_a, ink_b) = (uncut(tens, [a]), uncut(tens, [b]))
   expected = List.filled_by(600, column => ink_a[column] + ink_b[column])
-  expect of_events(tens, [a, b]) == expected
-  expect of_events(tens, [b, a]) == expected
+  expect uncut(tens, [a, b]) == expected
+  expect uncut(tens, [b, a]) == expected
 }
 
 // The part of an event's ink that NOTES.md's gradient has before `position`, from 0 to 1. It's the
@@ -111,7 +118,7 @@ test "a narrow gradient has one low hump, and leans neither way" {
 
 test "a cluster of vague events has no spike at its middle, or where they begin or end" {
   events = List.filled_by(50, index => Interval { earliest: 1000, latest: 3999 - index })
-  columns = of_events(tens, events)
+  columns = uncut(tens, events)
   for column in 1..600 {
     // Between two columns of 300, a gradient changes by at most 1.5% of its top.
     expect (columns[column] - columns[column - 1]).abs() <= columns[250] / 60
@@ -122,8 +129,8 @@ type Events = List<(u8, u8)> where it.size <= 8
 
 test "an event leaves the same ink among any others as it does alone" (ends: Events) {
   events = ends.map(((a, b)) => Interval { earliest: min(a, b), latest: max(a, b) })
-  alone = events.map(event => of_events(tens, [event]))
-  expect of_events(tens, events) == List.filled_by(600, column => alone.sum(ink => ink[column]))
+  alone = events.map(event => uncut(tens, [event]))
+  expect uncut(tens, events) == List.filled_by(600, column => alone.sum(ink => ink[column]))
 }
 
 fn parts(window: (Time, Time), event: (Time, Time)) -> (Int, Int, Int) {
@@ -177,5 +184,49 @@ test "each cut is at the unit that's nearest to the exact area" (
     // A float may take an area that's within a millionth of half a unit either way.
     error = (units * whole - per_event * exact_area(at, length)).abs()
     expect error <= whole / 2 + whole / 1_000_000
+  }
+}
+
+test "a cut smear has the strength that it had uncut, right up to the window's edges" {
+  event = Interval { earliest: 0, latest: 5999 }
+  (first, last) = (each(0, 50, 250), each(260, 450, 599))
+  whole = uncut(tens, [event])
+  window = Interval { earliest: first * 10, latest: last * 10 + 9 }
+  for column, units in of_events(tens, window, [event]) {
+    // The window's last instant has no area, and that's up to a hundredth of this one's ink.
+    expected = if first <= column <= last { whole[column] } else { 0 }
+    expect (units - expected).abs() <= expected / 100
+  }
+}
+
+test "any window's columns follow the ideal curve, and have just the ink that's inside" (
+  event: Interval,
+  from: u8,
+  to: u8,
+  halvings: u8,
+  width: Width,
+) {
+  // The window begins somewhere in the event, and may be far shorter than it.
+  length = event.latest - event.earliest
+  earliest = event.earliest + length * min(from, to) / 255
+  span = length * (Int(from) - to).abs() / 255 / 2.pow(Int(halvings) % 40)
+  window = Interval { earliest, latest: earliest + span }
+  axis = Axis.covering(window, width)
+  columns = of_events(axis, window, [event])
+  expect columns.sum() == Parts.of(window, event).inside
+
+  for column, units in columns {
+    start = max(axis.start_of(column), window.earliest)
+    end = min(axis.start_of(column + 1), window.latest + 1)
+    if start >= end {
+      expect units == 0
+    } else if span >= 1000 {
+      until_start = ideal_ink_before(F64(start - event.earliest) / F64(length))
+      until_end = ideal_ink_before(F64(end - event.earliest) / F64(length))
+
+      // A nanosecond is up to a thousandth of the window, and each end is rounded to a unit.
+      top = 1.5 * F64(axis.step) / F64(length) * per_event
+      expect (F64(units) - (until_end - until_start) * per_event).abs() <= top / 300 + 2
+    }
   }
 }

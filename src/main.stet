@@ -116,7 +116,7 @@ fn run(options: Options) {
       text = counts.to_csv(timeline, extent)
       io.save_or_print(options.out?.path(), add => add(text))
     } else {
-      plot = Plot.of(timeline, options.width) else panic("there are events")
+      plot = Plot.of(timeline, extent, options.width)
       io.save_or_print(options.out?.path(), add => picture.write_ppm(plot, add))
     }
   } catch e {

@@ -26,7 +26,11 @@ fn Image.pixel(self, x: Int, y: Int) -> Pixel {
 fn plot_of(events: [(Str, Interval)]) -> Plot {
   var timeline = Timeline.new()
   for (service, event) in events { timeline.add(service, event) }
-  Plot.of(timeline, 600) else panic("there are events")
+  whole_plot(timeline)
+}
+
+fn whole_plot(timeline: Timeline) -> Plot {
+  Plot.of(timeline, timeline.extent() else panic("there are events"), 600)
 }
 
 fn top_of(lane: Int) -> Int { title_height + lane * lane_height }
@@ -112,7 +116,7 @@ test "a service that's named but has no events gets a blank lane" {
   var timeline = Timeline.new()
   timeline.name_service("quiet")
   timeline.add("web", Interval { earliest: 0, latest: 0 })
-  plot = Plot.of(timeline, 600) else panic("there's an event")
+  plot = whole_plot(timeline)
   expect marked_columns(plot, 0, band_top, palette.blank_lane) == []
   expect marked_columns(plot, 1, band_top, palette.blank_lane) == [300]
 }

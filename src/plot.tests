@@ -1,14 +1,15 @@
 // Column 3 of this axis holds the times from 30 to 39.
 const tens = Axis { start: 0, step: 10, width: 600 }
+const whole_axis = Interval { earliest: 0, latest: 5999 }
 
 test "a vague event isn't exact, even if it fits in one column" {
   (earliest, latest) = each((30, 31), (30, 39), (39, 40))
-  lane = Lane.of(tens, "web", [Interval { earliest, latest }])
+  lane = Lane.of(tens, whole_axis, "web", [Interval { earliest, latest }])
   expect lane.exact_ink == List.filled(600, 0)
 }
 
 test "each exact event in a column adds to its tick, and the smear around them doesn't" {
-  lane = Lane.of(tens, "web", [
+  lane = Lane.of(tens, whole_axis, "web", [
     Interval { earliest: 30, latest: 30 },
     Interval { earliest: 0, latest: 99 },
     Interval { earliest: 39, latest: 39 },
@@ -16,4 +17,17 @@ test "each exact event in a column adds to its tick, and the smear around them d
   ])
 
   expect lane.exact_ink[2..6] == [0, 2 * ink.per_event, ink.per_event, 0]
+}
+
+test "a vague event isn't exact, even if just an instant of it is in the window" {
+  window = Interval { earliest: 30, latest: each(30, 31, 99) }
+  lane = Lane.of(tens, window, "web", [Interval { earliest: 0, latest: each(30, 31, 60) }])
+  expect lane.exact_ink == List.filled(600, 0)
+}
+
+test "an exact event outside the window isn't drawn, even in a column that the window touches" {
+  events = [5, 34, 35, 55, 56].map(at => Interval { earliest: at, latest: at })
+  lane = Lane.of(tens, Interval { earliest: 35, latest: 55 }, "web", events)
+  expect lane.ink[..7] == [0, 0, 0, ink.per_event, 0, ink.per_event, 0]
+  expect lane.exact_ink == lane.ink
 }

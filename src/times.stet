@@ -68,6 +68,12 @@ pub fn Interval.meets(self, other: Interval) -> Bool {
   @earliest <= other.latest and other.earliest <= @latest
 }
 
+pub fn Interval.overlap(self, other: Interval) -> Interval {
+  require @meets(other)
+
+  Interval { earliest: max(@earliest, other.earliest), latest: min(@latest, other.latest) }
+}
+
 expect parse("1970-01-01T00:00:01.000000002Z")?.time == 1_000_000_002
 expect parse("1970-01-01T01:00:00+01:00")?.time == 0
 expect parse("1969-12-31T23:59:59.5Z")?.time == -500_000_000
