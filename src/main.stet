@@ -8,12 +8,16 @@ import ./input
 import ./picture
 import ./plot { Plot }
 import ./timeline { Timeline }
+import ./times { Interval, Stamp }
+import ./window { Window }
 
 // Draws log events as a PPM image, with a lane for each service. Each FILE is CSV with the columns
 // service, earliest and latest. With no FILE, it reads standard input.
 data Options {
   files: List<cli.File>,
   lanes: List<Text>,    // put this service's lane next, ahead of those in the input
+  from: Text?,          // begin the window at this time, and not at the first event
+  to: Text?,            // end the window at this time, and not at the last event
   counts: Bool,         // write each lane's figures as CSV, in place of the picture
   out: cli.File?,       // save the picture or the counts here, instead of printing them
   width: Width = 1200,  // the width of the time axis, in pixels
@@ -22,6 +26,8 @@ data Options {
 Options is cli.Cli {
   files as "FILE",
   lanes as "-l --lane SERVICE",
+  from as "--from TIME",
+  to as "--to TIME",
   out as "-o --out FILE",
   width as "-w --width PIXELS"
 }
@@ -71,6 +77,19 @@ fn read_events(edit timeline: Timeline, file: cli.File?, out: cli.File?) {
   }
 }
 
+fn read_time(option: Str, text: Text?) -> Stamp? {
+  written = try text
+  times.parse(written.trim()) else {
+    message = "{option} isn't a time such as 2027-01-07T14:03:20.5Z"
+    fail Failure { exit_code: cannot_start, message }
+  }
+}
+
+table failure_for(refusal: window.Refusal) -> Failure {
+  :no_events => Failure { exit_code: bad_input, message: "there are no events to draw" }
+  :backward  => Failure { exit_code: cannot_start, message: "the window ends before it starts" }
+}
+
 fn run(options: Options) {
   // Nothing is printed or saved until every input has been read without a mistake.
   claim before io.save_or_print(_, _) {
@@ -82,6 +101,12 @@ fn run(options: Options) {
   // There's no other way to print or save.
   claim never uses Stdout except [io.save_or_print]
   claim never uses files except [files.read, io.save_or_print]
+
+  // Options that contradict each other are refused without waiting for the input.
+  (from, to) = (read_time("--from", options.from), read_time("--to", options.to))
+  if from is some(start) and to is some(end) and Interval.between(start, end) is none {
+    fail failure_for(:backward)
+  }
 
   // The counts may be printed on a terminal, but --out keeps a picture's rules.
   prints_text = options.counts and options.out is none
@@ -109,14 +134,13 @@ fn run(options: Options) {
   if options.files.is_empty() { read_events(edit timeline, none, options.out) }
   for file in options.files { read_events(edit timeline, file, options.out) }
 
-  extent = timeline.extent()
-    else fail Failure { exit_code: bad_input, message: "there are no events to draw" }
+  shown = Window.of(timeline, from, to) catch refusal { fail failure_for(refusal) }
   {
     if options.counts {
-      text = counts.to_csv(timeline, extent)
+      text = counts.to_csv(timeline, shown.span)
       io.save_or_print(options.out?.path(), add => add(text))
     } else {
-      plot = Plot.of(timeline, extent, options.width)
+      plot = Plot.of(timeline, shown.span, options.width)
       io.save_or_print(options.out?.path(), add => picture.write_ppm(plot, add))
     }
   } catch e {
