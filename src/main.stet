@@ -140,7 +140,7 @@ fn run(options: Options) {
       text = counts.to_csv(timeline, shown.span)
       io.save_or_print(options.out?.path(), add => add(text))
     } else {
-      plot = Plot.of(timeline, shown.span, options.width)
+      plot = Plot.of(timeline, shown, options.width)
       io.save_or_print(options.out?.path(), add => picture.write_ppm(plot, add))
     }
   } catch e {

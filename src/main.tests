@@ -335,7 +335,7 @@ test "the picture is that of just the lanes and events that were given" (
   }
 
   var expected = List<u8>()
-  plot = Plot.of(timeline, timeline.extent() else panic("there are events"), width)
+  plot = Plot.of(timeline, Window.of(timeline, none, none), width)
   picture.write_ppm(plot, bytes => expected.extend(bytes))
   with_tool(() => { expect picture_from(arguments, input: csv) == expected })
 }

@@ -58,6 +58,14 @@ fn has_room(axis: Axis, spacing: i128) -> Bool {
   spacing / axis.step >= widest_line + label_gap
 }
 
+// Writes a time in full, with no zeros at the end of its fraction.
+pub fn date_and_time(at: Time) -> Text {
+  var precision = second
+  while at % precision != 0 { precision /= 10 }
+
+  "{date(at)} {time_of_day(at, precision)}"
+}
+
 fn date(at: Time) -> Text { "{time.Date.from_day_number(Int(at.floor_div(day)))}" }
 
 // Writes just enough digits to tell marks that are `spacing` apart from each other.

@@ -46,3 +46,10 @@ test "each label reads back as a time in its column, and none overlap" (
     free_from = mark.column + half_width
   }
 }
+
+expect date_and_time(0) == "1970-01-01 00:00:00"
+expect date_and_time(-250 * times.millisecond) == "1969-12-31 23:59:59.75"
+
+test "a time that's written in full reads back as itself" (at: Time) {
+  expect times.parse("{date_and_time(at)}Z")?.time == at
+}

@@ -36,7 +36,8 @@ fn Layout.of(plot: Plot) -> Layout {
   }
 
   left = margin + before
-  Layout { left, width: left + plot.axis.width + after + margin, marks: time_marks }
+  width = left + max(plot.axis.width + after, text_width(title(plot))) + margin
+  Layout { left, width, marks: time_marks }
 }
 
 // Passes `add` the image a strip at a time, so that it's never all in memory.
@@ -55,16 +56,25 @@ pub fn write_ppm<E>(plot: Plot, add: fn([u8]) fails E) {
   scale = Scale.new(plot.axis.width, plot.fullest_column())
   height = title_height + plot.lanes.size * lane_height + axis_height + legend.height
   add("P6\n{layout.width} {height}\n255\n")
-  add(draw_title(layout, plot.event_count()).bytes)
+  add(draw_title(layout, plot).bytes)
   for lane in plot.lanes { add(draw_lane(layout, scale, lane).bytes) }
   add(draw_axis(layout, plot.axis.width).bytes)
   add(legend.draw(layout.width, layout.left, scale).bytes)
 }
 
-fn draw_title(layout: Layout, event_count: Int) -> Canvas {
+fn title(plot: Plot) -> Text {
+  events = plot.lanes.sum(lane => lane.counts.events).with_noun("event", "events")
+  if not plot.window.is_chosen { return "{events}, with times in UTC" }
+
+  possible = plot.lanes.sum(lane => lane.counts.possible).with_commas()
+  from = marks.date_and_time(plot.window.span.earliest)
+  to = marks.date_and_time(plot.window.span.latest)
+  "{possible} of {events} may be in the window from {from} to {to} UTC"
+}
+
+fn draw_title(layout: Layout, plot: Plot) -> Canvas {
   var canvas = Canvas.new(layout.width, title_height)
-  title = "{event_count.with_noun("event", "events")}, with times in UTC"
-  canvas.write(layout.left, margin, title, palette.text)
+  canvas.write(layout.left, margin, title(plot), palette.text)
   canvas
 }
 

@@ -2,6 +2,7 @@ import ./ink
 import ./palette { Pixel }
 import ./timeline { Timeline }
 import ./times { Interval }
+import ./window { Window }
 
 // A picture that's been read back from its PPM file.
 data Image { width: Int, height: Int, bytes: List<u8> }
@@ -30,7 +31,7 @@ fn plot_of(events: [(Str, Interval)]) -> Plot {
 }
 
 fn whole_plot(timeline: Timeline) -> Plot {
-  Plot.of(timeline, timeline.extent() else panic("there are events"), 600)
+  Plot.of(timeline, Window.of(timeline, none, none), 600)
 }
 
 fn top_of(lane: Int) -> Int { title_height + lane * lane_height }
@@ -209,4 +210,56 @@ test "a tick's ends show only the exact events, however dark the smear behind it
   lone_tick = image.pixel(left + 12, top_of(1) + band_top)
   expect image.pixel(left + 112, top_of(0) + band_top - 1) == lone_tick
   expect brightness(image.pixel(left + 112, top_of(0) + band_top)) < brightness(lone_tick)
+}
+
+fn zoomed(events: [(Str, Interval)], span: Interval) -> Plot {
+  var timeline = Timeline.new()
+  for (service, event) in events { timeline.add(service, event) }
+  Plot.of(timeline, Window { span, is_chosen: true }, 600)
+}
+
+fn seconds(earliest: u8, latest: u8) -> Interval {
+  Interval { earliest: Int(earliest) * times.second, latest: Int(latest) * times.second }
+}
+
+// The window is from 10 to 20 seconds.
+fn cut_lanes() -> Plot {
+  var events: List<(Str, Interval)> = [
+    ("both", seconds(0, 30)),
+    ("inside", seconds(10, 20)),
+    ("barely", Interval { earliest: 10 * times.second, latest: 20 * times.second + 1 }),
+    ("touches", seconds(5, 10)),
+  ]
+
+  events.grow_by(1200, ("early", seconds(9, 9)))
+  zoomed(events, seconds(10, 20))
+}
+
+test "a window's title gives its ends, and how many of all the events may be in it" {
+  expect Image.of(cut_lanes()).shows(
+    Layout.of(cut_lanes()).left,
+    margin,
+    "4 of 1,204 events may be in the window from 1970-01-01 00:00:10 to 1970-01-01 00:00:20 UTC",
+  )
+}
+
+test "a cut smear is as dark at the window's edges as in its middle, and the ends stay blank" {
+  (image, left) = (Image.of(cut_lanes()), Layout.of(cut_lanes()).left)
+  middle = image.pixel(left + 300, top_of(0) + band_top)
+  expect middle != palette.blank_lane
+  for column in 0..600 {
+    expected = if 12 <= column < 588 { middle } else { palette.blank_lane }
+    expect image.pixel(left + column, top_of(0) + band_top) == expected
+  }
+}
+
+test "events outside the window aren't drawn, and don't set the scale" {
+  expect marked_columns(cut_lanes(), each(3, 4), band_top, palette.blank_lane) == []
+  (image, left) = (Image.of(cut_lanes()), Layout.of(cut_lanes()).left)
+  expect image.bytes.ends_with(legend.draw(image.width, left, Scale.new(600, 0)).bytes)
+}
+
+test "any window fits in the picture" (event: (Text, Interval), span: Interval) {
+  plot = zoomed([(event.0, event.1)], span)
+  expect Image.of(plot).width > plot.axis.width
 }

@@ -4,6 +4,7 @@ import ./counts { Counts }
 import ./ink
 import ./timeline { Timeline }
 import ./times { Interval }
+import ./window { Window }
 
 // Both lists have the units of ink in each column. `exact_ink` is the part from exact events.
 pub type Lane {
@@ -18,19 +19,19 @@ pub type Lane {
   // The ink that's drawn is just what's counted as inside the window.
   claim @ink.sum() == @counts.inside
 
-pub data Plot { axis: Axis, lanes: List<Lane> }
+pub data Plot { window: Window, axis: Axis, lanes: List<Lane> }
 
-pub fn Plot.of(timeline: Timeline, window: Interval, width: Width) -> Plot {
-  claim result.axis == Axis.covering(window, width)
+pub fn Plot.of(timeline: Timeline, window: Window, width: Width) -> Plot {
+  claim result.window == window and result.axis == Axis.covering(window.span, width)
   claim result.lanes.size == timeline.lanes.size and every index, lane in result.lanes {
     lane.service == timeline.lanes.key_at(index)
-      and lane.holds(result.axis, window, timeline.lanes.value_at(index))
-      and lane.has_ticks_of(result.axis, window, timeline.lanes.value_at(index))
+      and lane.holds(result.axis, window.span, timeline.lanes.value_at(index))
+      and lane.has_ticks_of(result.axis, window.span, timeline.lanes.value_at(index))
   }
 
-  axis = Axis.covering(window, width)
-  lanes = timeline.lanes.map((service, events) => Lane.of(axis, window, service, events))
-  Plot { axis, lanes }
+  axis = Axis.covering(window.span, width)
+  lanes = timeline.lanes.map((service, events) => Lane.of(axis, window.span, service, events))
+  Plot { window, axis, lanes }
 }
 
 // Whether a lane has these events' counts, and all of their ink that's inside the window, each
@@ -103,5 +104,3 @@ pub fn Plot.fullest_column(self) -> Int {
 
   fullest
 }
-
-pub fn Plot.event_count(self) -> Int { @lanes.sum(lane => lane.counts.events) }
