@@ -74,10 +74,10 @@ pub fn Canvas.write_centered(edit self, center: Int, top: Int, text: Str, color:
 pub fn Canvas.write(edit self, left: Int, top: Int, text: Str, color: Pixel) {
   claim @width == old @width and @height == old @height
 
-  // Nothing is drawn past the end of the text, where a lane's ink begins.
+  // Nothing is drawn on either side of the text, where a lane's ink may be.
   claim every x in 0..@width {
     every y in 0..@height {
-      x < left + text_width(text) or @pixel(x, y) == (old self).pixel(x, y)
+      left <= x < left + text_width(text) or @pixel(x, y) == (old self).pixel(x, y)
     }
   }
 

@@ -4,9 +4,18 @@ import ./ink { Parts }
 import ./timeline { Timeline }
 import ./times { Interval }
 
-// `certain` events are wholly in the window, and `possible` ones have some time in it. The last
-// three are units of ink.
-pub data Counts { events: Int, certain: Int, possible: Int, before: Int, inside: Int, after: Int }
+pub data Counts {
+  events: Int,
+  certain: Int,   // events whose whole interval is in the window
+  possible: Int,  // events with any time in it
+  before: Int,    // units of ink, as are the next two
+  inside: Int,
+  after: Int,
+
+  // Whether any event has a time on that side. It may have too little there for a unit of ink.
+  reaches_before: Bool,
+  reaches_after: Bool,
+}
 
 pub fn Counts.of(window: Interval, events: [Interval]) -> Counts {
   claim result.events == events.size
@@ -15,6 +24,10 @@ pub fn Counts.of(window: Interval, events: [Interval]) -> Counts {
   // The ink inside is never less than what's certain, or more than what's possible.
   claim result.certain * ink.per_event <= result.inside <= result.possible * ink.per_event
 
+  // Any ink that's outside the window is on a side that's known to be reached.
+  claim result.reaches_before or result.before == 0
+  claim result.reaches_after or result.after == 0
+
   Counts {
     events: events.size,
     certain: events.count(event => window.contains(event)),
@@ -22,6 +35,8 @@ pub fn Counts.of(window: Interval, events: [Interval]) -> Counts {
     before: events.sum(event => Int(Parts.of(window, event).before)),
     inside: events.sum(event => Int(Parts.of(window, event).inside)),
     after: events.sum(event => Int(Parts.of(window, event).after)),
+    reaches_before: events.any(event => event.earliest < window.earliest),
+    reaches_after: events.any(event => event.latest > window.latest),
   }
 }
 

@@ -1,5 +1,6 @@
 // Draws a plot as a PPM image.
 import ./canvas { Canvas, text_height, text_width }
+import ./counts
 import ./legend
 import ./marks { Mark }
 import ./palette { Scale }
@@ -14,20 +15,48 @@ const band_height = 36
 const tick_overhang = 7
 const lane_height = 60
 const band_top = (lane_height - band_height) / 2
+const text_top = (lane_height - text_height) / 2
 const mark_height = 8
 const line_height = text_height + 4
 const axis_height = mark_height + 4 + 2 * line_height + margin
 
-// Where the axis is in the picture, how wide the whole picture is, and which times are marked.
-data Layout { left: Int, width: Int, marks: List<Mark> }
+// What a window's picture says about the figures. Each line fits under the narrowest axis.
+const notes = [
+  "left of a lane: events' worth before the window",
+  "right of a lane: events' worth after the window",
+]
+
+const notes_height = notes.size * line_height + margin
+
+// Where the axis is in the picture, how wide the whole picture is, and which times are marked. The
+// `before` figures have a column between the names and the axis, which is `figure_room` wide.
+data Layout { left: Int, width: Int, marks: List<Mark>, figure_room: Size }
+
+// Each of these is empty if no event reaches that side of the window.
+fn before_figure(lane: Lane) -> Text {
+  if lane.counts.reaches_before { counts.figure(lane.counts.before) } else { "" }
+}
+
+fn after_figure(lane: Lane) -> Text {
+  if lane.counts.reaches_after { counts.figure(lane.counts.after) } else { "" }
+}
+
+// The width of a figure, with a gap on each side.
+fn room_for(figure: Str) -> Size {
+  if figure.is_empty() { 0 } else { text_width(figure) + 2 * label_gap }
+}
 
 fn Layout.of(plot: Plot) -> Layout {
-  var widest_name = 0
-  for lane in plot.lanes { widest_name = max(widest_name, text_width(lane.service)) }
+  var widest_name = 0, figure_room = 0, after = 0
+  for lane in plot.lanes {
+    widest_name = max(widest_name, text_width(lane.service))
+    figure_room = max(figure_room, room_for(before_figure(lane)))
+    after = max(after, room_for(after_figure(lane)))
+  }
 
   // A time's label is centered on its mark, and so may stick out past either end of the axis.
   time_marks = marks.along(plot.axis)
-  var before = widest_name + label_gap, after = 0
+  var before = widest_name + label_gap + figure_room
   for mark in time_marks {
     for line in mark.label {
       before = max(before, text_width(line) / 2 - mark.column)
@@ -37,7 +66,7 @@ fn Layout.of(plot: Plot) -> Layout {
 
   left = margin + before
   width = left + max(plot.axis.width + after, text_width(title(plot))) + margin
-  Layout { left, width, marks: time_marks }
+  Layout { left, width, marks: time_marks, figure_room }
 }
 
 // Passes `add` the image a strip at a time, so that it's never all in memory.
@@ -54,12 +83,17 @@ pub fn write_ppm<E>(plot: Plot, add: fn([u8]) fails E) {
 
   layout = Layout.of(plot)
   scale = Scale.new(plot.axis.width, plot.fullest_column())
-  height = title_height + plot.lanes.size * lane_height + axis_height + legend.height
+  height = title_height
+    + plot.lanes.size * lane_height
+    + axis_height
+    + legend.height
+    + if plot.window.is_chosen { notes_height } else { 0 }
   add("P6\n{layout.width} {height}\n255\n")
   add(draw_title(layout, plot).bytes)
   for lane in plot.lanes { add(draw_lane(layout, scale, lane).bytes) }
   add(draw_axis(layout, plot.axis.width).bytes)
   add(legend.draw(layout.width, layout.left, scale).bytes)
+  if plot.window.is_chosen { add(draw_notes(layout).bytes) }
 }
 
 fn title(plot: Plot) -> Text {
@@ -101,8 +135,10 @@ fn draw_lane(layout: Layout, scale: Scale, lane: Lane) -> Canvas {
   }
 
   var canvas = Canvas.new(layout.width, lane_height)
-  name_left = layout.left - label_gap - text_width(lane.service)
-  canvas.write(name_left, (lane_height - text_height) / 2, lane.service, palette.text)
+  (before, after) = (before_figure(lane), after_figure(lane))
+  name_left = layout.left - layout.figure_room - label_gap - text_width(lane.service)
+  canvas.write(name_left, text_top, lane.service, palette.text)
+  canvas.write(layout.left - label_gap - text_width(before), text_top, before, palette.text)
 
   // Guides are only drawn between the lanes, where they can't be taken for ink.
   guide_height = band_top - tick_overhang - 1
@@ -130,6 +166,7 @@ fn draw_lane(layout: Layout, scale: Scale, lane: Lane) -> Canvas {
     canvas.fill(x, band_top, 1, band_height, scale.color(units))
   }
 
+  canvas.write(layout.left + lane.ink.size + label_gap, text_top, after, palette.text)
   canvas
 }
 
@@ -153,6 +190,15 @@ fn draw_axis(layout: Layout, axis_width: Int) -> Canvas {
     for index, line in mark.label {
       canvas.write_centered(x, mark_height + 4 + index * line_height, line, palette.text)
     }
+  }
+
+  canvas
+}
+
+fn draw_notes(layout: Layout) -> Canvas {
+  var canvas = Canvas.new(layout.width, notes_height)
+  for index, line in notes {
+    canvas.write(layout.left, index * line_height, line, palette.text)
   }
 
   canvas

@@ -256,10 +256,58 @@ test "a cut smear is as dark at the window's edges as in its middle, and the end
 test "events outside the window aren't drawn, and don't set the scale" {
   expect marked_columns(cut_lanes(), each(3, 4), band_top, palette.blank_lane) == []
   (image, left) = (Image.of(cut_lanes()), Layout.of(cut_lanes()).left)
-  expect image.bytes.ends_with(legend.draw(image.width, left, Scale.new(600, 0)).bytes)
+  key = legend.draw(image.width, left, Scale.new(600, 0))
+  expect image.bytes[..image.bytes.size - image.width * notes_height * 3].ends_with(key.bytes)
 }
 
 test "any window fits in the picture" (event: (Text, Interval), span: Interval) {
   plot = zoomed([(event.0, event.1)], span)
   expect Image.of(plot).width > plot.axis.width
+}
+
+fn Image.is_blank(self, left: Int, right: Int, top: Int) -> Bool {
+  for x in left..right {
+    for y in top..top + lane_height {
+      if @pixel(x, y) != palette.page { return false }
+    }
+  }
+
+  true
+}
+
+test "a figure is on each side that a lane reaches, even if it's 0.00, and clear of the name" {
+  (image, left) = (Image.of(cut_lanes()), Layout.of(cut_lanes()).left)
+  names_end = left - text_width("1200.00") - 3 * label_gap
+  expected = [
+    ("both", "0.25", "0.25"),
+    ("inside", "", ""),
+    ("barely", "", "0.00"),
+    ("touches", "1.00", ""),
+    ("early", "1200.00", ""),
+  ]
+
+  for lane, (name, before, after) in expected {
+    top = top_of(lane)
+    (before_left, after_left) = (left - label_gap - text_width(before), left + 600 + label_gap)
+    expect image.shows(names_end - text_width(name), top + text_top, name)
+    expect image.is_blank(names_end, before_left, top)
+    expect image.shows(before_left, top + text_top, before)
+    expect image.shows(after_left, top + text_top, after)
+    expect image.is_blank(after_left + text_width(after), image.width, top)
+  }
+}
+
+test "a figure fits at the right of an axis that's wider than the title" {
+  var timeline = Timeline.new()
+  for _ in 0..1000 { timeline.add("late", seconds(9, 9)) }
+  plot = Plot.of(timeline, Window { span: seconds(1, 2), is_chosen: true }, 2000)
+  left = Layout.of(plot).left + 2000 + label_gap
+  expect Image.of(plot).shows(left, top_of(0) + text_top, "1000.00")
+}
+
+test "a window's picture says what the figures mean" {
+  (image, left) = (Image.of(cut_lanes()), Layout.of(cut_lanes()).left)
+  top = image.height - notes_height
+  expect image.shows(left, top, "left of a lane: events' worth before the window")
+  expect image.shows(left, top + line_height, "right of a lane: events' worth after the window")
 }
