@@ -63,7 +63,8 @@
 - A window's axis is that of a log that spans just the window, and its ends stay blank. Only the ink
   inside is drawn, and only that sets the color scale.
 - A cut smear reaches the window's edge at the strength that it has there. It takes no longer to
-  draw than one that just fills the window.
+  draw than one that just fills the window. Which columns get its odd units depends on its place in
+  its lane, so that those of many events don't pile up.
 - A lane has a `before` or `after` figure if any of its events reaches that way, even if it's 0.00.
   The figures are outside the axis, and cover no ink or name.
 - With neither `--from` nor `--to`, the picture has no figures, and its title gives no window.

@@ -15,7 +15,7 @@ fn ink_between(earliest: Time, latest: Time) -> List<Int> {
   uncut(tens, [Interval { earliest, latest }])
 }
 
-expect split(per_event, [1, 1, 1]) == [333_333_333, 333_333_333, 333_333_334]
+expect split(per_event, [1, 1, 1], 0) == [333_333_333, 333_333_333, 333_333_334]
 
 test "an event that's exact, or within one column, puts all its ink there" {
   (earliest, latest) = each((30, 30), (39, 39), (30, 39), (34, 35))
@@ -228,5 +228,25 @@ test "any window's columns follow the ideal curve, and have just the ink that's 
       top = 1.5 * F64(axis.step) / F64(length) * per_event
       expect (F64(units) - (until_end - until_start) * per_event).abs() <= top / 300 + 2
     }
+  }
+}
+
+test "many long events with a few units inside aren't heaped on the last pixel, or in stripes" {
+  // Each has 1, 15 or 900 units in the window's 600 columns.
+  inside = each(1, 15, 900)
+  half = i128(4500) * per_event / inside
+  events = List.filled(6000, Interval { earliest: -half, latest: half })
+  columns = of_events(tens, Interval { earliest: 0, latest: 5999 }, events)
+  expect columns.sum() == 6000 * inside
+  for units in columns { expect (units - 10 * inside).abs() <= 3 }
+}
+
+test "among other events, a cut event's ink moves by a unit at most" (ends: Events, a: u8, b: u8) {
+  window = Interval { earliest: min(a, b), latest: max(a, b) }
+  events = ends.map(((from, to)) => Interval { earliest: min(from, to), latest: max(from, to) })
+  alone = events.map(event => of_events(tens, window, [event]))
+  cut = events.count(event => window.meets(event) and not window.contains(event))
+  for column, units in of_events(tens, window, events) {
+    expect (units - alone.sum(ink => ink[column])).abs() <= cut
   }
 }

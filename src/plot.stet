@@ -40,9 +40,7 @@ spec fn Lane.holds(self, axis: Axis, window: Interval, events: [Interval]) -> Bo
   @ink.size == axis.width
     and axis.covers(window)
     and @counts == Counts.of(window, events)
-    and every column, units in @ink {
-      units == events.sum(event => ink.share(axis, window, event, column))
-    }
+    and every column, units in @ink { units == ink.total_in(axis, window, events, column) }
     and every column, units in @ink {
       units == 0 or any event in events { ink.may_ink(axis, window, event, column) }
     }
@@ -52,12 +50,8 @@ spec fn Lane.holds(self, axis: Axis, window: Interval, events: [Interval]) -> Bo
 // window, and nothing from a vague event, however little of it is there.
 spec fn Lane.has_ticks_of(self, axis: Axis, window: Interval, events: [Interval]) -> Bool {
   @exact_ink.size == axis.width and every column, units in @exact_ink {
-    units == ink.per_event * events.count(event => is_exactly_in(axis, window, event, column))
+    units == ink.per_event * events.count(event => ink.is_exactly_in(axis, window, event, column))
   }
-}
-
-spec fn is_exactly_in(axis: Axis, window: Interval, event: Interval, column: Int) -> Bool {
-  event.earliest == event.latest and ink.may_ink(axis, window, event, column)
 }
 
 fn Lane.of(axis: Axis, window: Interval, service: Text, events: [Interval]) -> Lane {
@@ -67,18 +61,13 @@ fn Lane.of(axis: Axis, window: Interval, service: Text, events: [Interval]) -> L
 
   exact_events = events.filter(event => event.is_exact())
   prove every column in 0..axis.width {
-    exact_events.sum(event => ink.share(axis, window, event, column))
-      == ink.per_event * events.count(event => is_exactly_in(axis, window, event, column))
-  }
-
-  prove every column in 0..axis.width {
-    0
-      <= exact_events.sum(event => ink.share(axis, window, event, column))
-      <= events.sum(event => ink.share(axis, window, event, column))
+    exact_ink =
+      ink.per_event * events.count(event => ink.is_exactly_in(axis, window, event, column))
+    ink.total_in(axis, window, exact_events, column) == exact_ink
+      and exact_ink <= ink.total_in(axis, window, events, column)
   } by {
-    prove every event in events { ink.share(axis, window, event, column) >= 0 } by {
-      ink.each_event_has_its_own_ink(axis, window, event)
-    }
+    ink.exact_events_count_in_full(axis, window, exact_events, column)
+    ink.exact_events_count_in_full(axis, window, events, column)
   }
 
   Lane {
