@@ -19,6 +19,15 @@ pub data Counts {
 
 pub fn Counts.of(window: Interval, events: [Interval]) -> Counts {
   claim result.events == events.size
+  claim result.certain
+    == events.count(event => window.earliest <= event.earliest and event.latest <= window.latest)
+  claim result.possible == events.count(
+    event => max(window.earliest, event.earliest) <= min(window.latest, event.latest)
+  )
+
+  // Each part is the sum of the events' own, so no ink is lost or counted twice.
+  claim result.before == events.sum(event => Parts.of(window, event).before)
+  claim result.inside == events.sum(event => Parts.of(window, event).inside)
   claim result.before + result.inside + result.after == events.size * ink.per_event
 
   // The ink inside is never less than what's certain, or more than what's possible.

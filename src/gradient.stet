@@ -21,10 +21,10 @@ fn density(position: F32) -> F32 {
 // The fraction of the area under `density` that's before a position. Each fading third has a
 // quarter. This needs an F64, since it has to be right to a billionth.
 pub fn area_before(position: F64) -> F64 {
-  if position > 0.5 { return 1 - area_before(1 - position) }
-
-  thirds = 3 * position
-  if thirds < 1 { thirds.powi(3) / 2 - thirds.powi(4) / 4 } else { thirds / 2 - 0.25 }
+  // The gradient is symmetric, so measure from the nearer end.
+  thirds = 3 * min(position, 1 - position)
+  area = if thirds < 1 { thirds.powi(3) / 2 - thirds.powi(4) / 4 } else { thirds / 2 - 0.25 }
+  if position <= 0.5 { area } else { 1 - area }
 }
 
 // Weighs a stretch by its length, and by the position of its middle in the event's interval.

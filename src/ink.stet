@@ -13,6 +13,7 @@ type Units = Int where 0 <= it <= per_event
 pub data Parts { before: Units, inside: Units, after: Units }
 
 pub fn Parts.of(window: Interval, event: Interval) -> Parts {
+  claim never panics
   claim result.before + result.inside + result.after == per_event
 
   // No part has ink from an event that can't have happened there.
@@ -54,6 +55,9 @@ const golden_ratio: u32 = 0x9e37_79b9
 // alike, they'd pile up in stripes and on the last pixel. So each one's phase is a golden ratio on
 // from that of the one before it in its lane, which spreads any run of them evenly.
 fn phase_of(window: Interval, event: Interval, place: Int) -> Phase {
+  // An event that isn't cut has the same shares wherever it is in its lane.
+  claim if window.earliest <= event.earliest and event.latest <= window.latest { result == 0 }
+
   if window.contains(event) { return 0 }
 
   u16((u32.wrap(place) *% golden_ratio) >> 16)
@@ -237,6 +241,7 @@ fn split(total: Units, weights: [Weight], phase: Phase) -> List<Int> {
     due = total * weight + carry
     shares.push(due / whole)
     carry = due % whole
+    prove shares.sum() == ink_before(total, weights, phase, index + 1)
   }
 
   shares
