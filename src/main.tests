@@ -308,10 +308,12 @@ fn timestamp(at: Millisecond, offset: Offset) -> Text {
 }
 
 // The claims begin at a Timeline, so this tests that the options and the rows reach it unchanged.
-test "the picture is that of just the lanes and events that were given" (
+test "the picture and the counts are of just the lanes, events and window that were given" (
   lanes: Lanes,
   rows: Rows,
   is_wide: Bool,
+  from: Millisecond?,
+  to: Millisecond?,
 ) with scenarios {
   width = if is_wide { 777 } else { 600 }
   var timeline = Timeline.new(), arguments = "--width {width}", csv: Text = header
@@ -334,8 +336,26 @@ test "the picture is that of just the lanes and events that were given" (
     })
   }
 
+  // Any events can be drawn with no window.
+  extent = timeline.extent() else panic("there are events")
+  expect_output(arguments, csv, timeline, Window { span: extent, is_chosen: false }, width)
+
+  if from is some(at) { arguments.add(" --from {timestamp(at, 3)}") }
+  if to is some(at) { arguments.add(" --to {timestamp(at, -5)}") }
+  earliest = from.map(at => minute_start + at * times.millisecond) else extent.earliest
+  latest = to.map(at => minute_start + at * times.millisecond) else extent.latest
+  if earliest <= latest and (from is not none or to is not none) {
+    chosen = Window { span: Interval { earliest, latest }, is_chosen: true }
+    expect_output(arguments, csv, timeline, chosen, width)
+  }
+}
+
+fn expect_output(arguments: Str, csv: Str, timeline: Timeline, shown: Window, width: Width) {
   var expected = List<u8>()
-  plot = Plot.of(timeline, Window.of(timeline, none, none), width)
-  picture.write_ppm(plot, bytes => expected.extend(bytes))
-  with_tool(() => { expect picture_from(arguments, input: csv) == expected })
+  picture.write_ppm(Plot.of(timeline, shown, width), bytes => expected.extend(bytes))
+  with_tool(() => {
+    expect picture_from(arguments, input: csv) == expected
+    expect run_command("{arguments} --counts", input: csv)
+      == CommandResult { stdout: counts.to_csv(timeline, shown.span) }
+  })
 }

@@ -1,5 +1,6 @@
 #!/bin/sh
-# Draws a busy hour at the greatest width, and checks that the file is a whole PPM image.
+# Draws a busy hour at the greatest width, and checks that the file is a whole PPM image. Then
+# it zooms in on that hour, and on a millisecond of events that last a year.
 set -eu
 
 # 200,000 events in 50 services. Each is exact or up to a minute wide, and a few fill the hour.
@@ -14,10 +15,31 @@ BEGIN {
   }
 }' > events.csv
 
-"$PROGRAM" events.csv --width 20000 --out large.ppm
+expect_whole_image() {
+  set -- $(head -n 2 large.ppm)
+  [ "$1" = P6 ]
+  [ "$2" -gt 20000 ]
+  [ "$3" -gt 3000 ]
+  [ $(wc -c < large.ppm) -eq $(($(head -n 3 large.ppm | wc -c) + $2 * $3 * 3)) ]
+}
 
-set -- $(head -n 2 large.ppm)
-[ "$1" = P6 ]
-[ "$2" -gt 20000 ]
-[ "$3" -gt 3000 ]
-[ $(wc -c < large.ppm) -eq $(($(head -n 3 large.ppm | wc -c) + $2 * $3 * 3)) ]
+"$PROGRAM" events.csv --width 20000 --out large.ppm
+expect_whole_image
+
+window="--from 2027-01-07T14:30:00Z --to 2027-01-07T14:30:20Z"
+"$PROGRAM" events.csv $window --width 20000 --out large.ppm
+expect_whole_image
+
+# Each service has 4,000 events, and its three figures may miss that by 0.01.
+"$PROGRAM" events.csv $window --counts > counts.csv
+[ $(awk -F, '$2 == 4000 && ($5 + $6 + $7 - 4000) ^ 2 < 0.00011' counts.csv | wc -l) -eq 50 ]
+
+# This would never finish if the parts outside the window were weighed a column at a time.
+awk 'BEGIN {
+  print "service,earliest,latest"
+  for (i = 0; i < 1000; i++) print "service-" i % 50 ",2026-01-01T00:00:00Z,2027-01-01T00:00:00Z"
+}' > year.csv
+
+"$PROGRAM" year.csv --from 2026-07-02T12:00:00Z --to 2026-07-02T12:00:00.001Z --width 20000 \
+  --out large.ppm
+expect_whole_image
