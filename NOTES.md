@@ -8,6 +8,9 @@
 - **Does an instant hold any of a vague event's ink?** Here it doesn't, since it has no area. So an
   event that only touches the window, or a window of one instant, adds to `possible` and not to
   `inside`, even if the event is a nanosecond long.
+- **Is a figure the sum of whole units of ink, or of exact areas?** Here it's whole units, since it
+  has to be just what's drawn. So three events that each have 0.408333... come to a billionth less
+  than 1.225, and print as 1.22.
 
 ## Rules that must always hold
 1. Every event has exactly the same amount of ink, however wide its interval is. Whatever the

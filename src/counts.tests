@@ -23,6 +23,12 @@ test "a figure that's exactly halfway goes up, even for a short event" {
     == "{header}web,1,0,1,0.43,0.15,0.43\n"
 }
 
+test "two half units make a whole one, so a figure that's halfway still goes up" {
+  // These have 0.1318359375 and 0.9931640625 after the window.
+  events = [milliseconds(3, 7), milliseconds(5, 17)]
+  expect csv_of("web", events, milliseconds(0, 6)) == "{header}web,2,0,2,0.00,0.88,1.13\n"
+}
+
 test "ink is summed before it's rounded" {
   // Each event has 0.0015 inside.
   events = List.filled(10, milliseconds(0, 1000))

@@ -18,13 +18,11 @@ fn density(position: F32) -> F32 {
   smoothstep(0, fade, position) * smoothstep(1, 1 - fade, position)
 }
 
-// The fraction of the area under `density` that's before a position. Each fading third has a
-// quarter. This needs an F64, since it has to be right to a billionth.
-pub fn area_before(position: F64) -> F64 {
-  // The gradient is symmetric, so measure from the nearer end.
-  thirds = 3 * min(position, 1 - position)
-  area = if thirds < 1 { thirds.powi(3) / 2 - thirds.powi(4) / 4 } else { thirds / 2 - 0.25 }
-  if position <= 0.5 { area } else { 1 - area }
+// The fraction of the area under `density` that's within a distance of either end, for a distance
+// of up to a half. Each fading third has a quarter. An F32 wouldn't be right to a billionth.
+pub fn area_within(distance: F64) -> F64 {
+  thirds = 3 * distance
+  if thirds < 1 { thirds.powi(3) / 2 - thirds.powi(4) / 4 } else { thirds / 2 - 0.25 }
 }
 
 // Weighs a stretch by its length, and by the position of its middle in the event's interval.

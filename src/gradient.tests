@@ -6,6 +6,8 @@ test "the area is that under the gradient which is drawn" {
   }
 
   for slice, area in areas {
-    expect (area_before(F64(slice) / F64(slices)) - area / areas[slices]).abs() < 0.000001
+    nearer_side = min(area, areas[slices] - area) / areas[slices]
+    distance = F64(min(slice, slices - slice)) / F64(slices)
+    expect (area_within(distance) - nearer_side).abs() < 0.000001
   }
 }

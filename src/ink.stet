@@ -40,8 +40,11 @@ fn ink_until(event: Interval, at: Time) -> Units {
   if at >= event.latest { return per_event }
   if at <= event.earliest { return 0 }
 
-  position = F64(at - event.earliest) / F64(event.latest - event.earliest)
-  (gradient.area_before(position) * per_event).round().to_int_clamped(0, per_event)
+  // The side that's rounded is the shorter one, so that errors at mirror-image cuts cancel out.
+  (passed, remaining) = (at - event.earliest, event.latest - at)
+  area = gradient.area_within(F64(min(passed, remaining)) / F64(passed + remaining))
+  units = (area * per_event).round().to_int_clamped(0, per_event)
+  if passed <= remaining { units } else { per_event - units }
 }
 
 // How much of a unit is added to an event's running total before that's rounded down to whole
