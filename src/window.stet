@@ -9,6 +9,8 @@ pub type Refusal = no_events | backward
 
 // An end that's left out is the earliest, or latest, time of any event.
 pub fn Window.of(timeline: Timeline, from: Stamp?, to: Stamp?) -> Window {
+  claim (fails Refusal.no_events) == every _, events in timeline.lanes { events.is_empty() }
+  claim if from is none and to is none { never (fails Refusal.backward) }
   claim if succeeds { result.is_chosen == (from is not none or to is not none) }
 
   // With both ends, it's the interval of a row that has those times.
