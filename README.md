@@ -2,13 +2,15 @@
 
 Draws log events as a PPM image, with one lane for each service. An event that's only known to lie
 in an interval is a soft smear across it, and an exact event is a crisp tick. Every event carries
-the same billion units of ink, so the vaguer it is, the paler it looks.
+the same billion units of ink, so the vaguer it is, the paler it looks. It can zoom in on a
+window of time, and count what that holds.
 
 ## Running it
 
     stet build
     tmp/main examples/incident.csv --out incident.ppm
     tmp/main --lane postgres --width 800 < examples/incident.csv > incident.ppm
+    tmp/main examples/incident.csv --from 2027-01-07T14:03:10Z --to 2027-01-07T14:03:20Z --counts
 
 The input is one or more CSV files in UTF-8, or standard input. Times are RFC 3339, with any offset
 from UTC, and an exact event has the same time twice. Other columns are ignored, though they have to
@@ -20,22 +22,38 @@ be valid CSV too.
 
 | Option | What it does |
 |-|-|
-| `-o`, `--out FILE` | Saves the picture. Without it, the picture goes to standard output. |
+| `-o`, `--out FILE` | Saves the picture or the counts. Without it, they go to standard output. |
 | `-l`, `--lane SERVICE` | Names a service ahead of the input, to fix the order of the lanes. It can be repeated. |
 | `-w`, `--width PIXELS` | Sets the width of the time axis, from 600 to 20,000. The default is 1,200. |
+| `--from TIME`, `--to TIME` | Choose a window, with both ends included. One that's left out is the earliest, or latest, time of any event. |
+| `--counts` | Writes each lane's figures as CSV, in place of the picture. |
 
-The axis covers all the events, and is labeled in UTC. The key below it shows how many events' worth
-of ink each color stands for.
+The axis covers the window, or else all the events, and is labeled in UTC. The key below it shows how
+many events' worth of ink each color stands for.
 
-It exits with 1 if a row is wrong or there are no events, and with 3 if the picture couldn't be
-written. It exits with 2 for a wrong option, a file that can't be read, or a picture that would go
-to a terminal or over an input.
+A window divides each event's ink into the parts before, inside and after it, by the area under the
+event's whole gradient. Only what's inside is drawn. If a lane's events reach outside, the events'
+worth that's before the window is written at its left, and what's after at its right.
+
+`--counts` gives a row for each lane:
+
+    service,events,certain,possible,before,inside,after
+    checkout,7,5,6,0.00,5.69,1.31
+
+`events` counts all of the service's events, `certain` those that are wholly in the window, and
+`possible` those with any time in it. The last three are the lane's ink in events' worth. Each is
+rounded to two decimals, so together they may miss `events` by 0.01.
+
+It exits with 1 if a row is wrong or the input has no events, and with 3 if the output couldn't be
+written. It exits with 2 for a wrong option, a window that ends before it starts, a file that can't
+be read, a picture that would go to a terminal, an `--out` that's a device, or output that would go
+over an input.
 
 ## What's proved
 
 **Reading**
 
-- No picture is printed or saved until each input has been read, in order, without a mistake. That
+- Nothing is printed or saved until each input has been read, in order, without a mistake. That
   good input is accepted is only tested.
 - A file is read to its last row, and gives as many events as it has rows. Splitting it into rows,
   and that each event has its row's service and times, are only tested.
@@ -45,25 +63,41 @@ to a terminal or over an input.
   `--lane` both go through that rule is only tested.
 - A new service's lane goes last, and naming a service again, or adding an event, moves no lane.
 
+**The window and the counts**
+
+- An end that's left out cuts off no event, so with no window every event is on the axis. With both
+  ends, the window is the interval of a row that has those times.
+- Whatever the window, an event's ink before, inside and after it adds up to exactly a billion units.
+  No part is negative, or has ink unless the event's interval reaches there. An exact event is wholly
+  in one part.
+- A lane's `before`, `inside` and `after` are the sums of its events' parts. `certain` and `possible`
+  count just the events described above, and `inside` is between the two.
+- Ink is rounded to the nearest hundredth of an event, and a half goes up.
+
+These go by times as they're drawn, so one in a leap second counts in a neighboring second. That a
+cut follows the area under the gradient, and that each figure is written in its place, are only tested.
+
 **Ink**
 
-- Every event is on the axis. Each column of a lane holds just the sum of the shares that its own
-  service's events have there, and a share depends only on its event and the axis.
-- An event's shares add up to exactly a billion units, however wide its interval is. None is
-  negative, and it has none in a column that its interval doesn't touch.
-- An exact event has all of its ink in the column that holds its time.
-- A tick's ink is a billion units for each exact event in its column. A vague event adds none,
-  however narrow it is.
+- The axis covers the window, and the ink in a lane's columns adds up to exactly its `inside` ink.
+- Each column of a lane holds just the sum of the shares that its own service's events have there. A
+  share depends only on its event, the window and the axis, and for an event that's cut, on its
+  place in its lane.
+- An event's shares add up to exactly its inside part, however wide its interval is. None is
+  negative, and it has none in a column unless that holds a time in both its interval and the window.
+- An exact event in the window has all of its ink in the column that holds its time.
+- A tick's ink is a billion units for each of those in its column. A vague event adds none, however
+  narrow it is, or however little of it is inside.
 
-These hold for any shape of gradient, so they don't say that it's soft. That the events which were
-read are the ones that get inked and drawn is only tested.
+These hold for any shape of gradient, so they don't say that it's soft. That the events and the
+window which were read are the ones that get inked, drawn and counted is only tested.
 
 **Drawing**
 
 - Each lane is drawn once, in order. The lanes and the key are all given the same scale, whose peak
   is the fullest column in the picture, or one event if that's more.
-- Each pixel of a lane's band has the scale's color for its column's ink, and no name or guide
-  covers it.
+- Each pixel of a lane's band has the scale's color for its column's ink, and no name, figure or
+  guide covers it.
 - A column reaches past the band only if it has a tick, and there it has the color for the tick's ink.
 
 These stop at each lane's own strip of pixels. They don't say which color the scale gives to an
@@ -72,13 +106,17 @@ amount of ink, or how the strips are joined into a file.
 ## What's only tested
 
 - Reading the options, the CSV and the times, and which rows are refused with which message. On
-  generated input, the command's picture is compared with one that's drawn from the events directly.
+  generated input, the command's picture and counts are compared with those made from the events
+  directly.
 - The gradient's shape: a wide one follows the ideal curve, and a narrow one is symmetric, with one
   low hump. Neither one event nor a cluster makes a spike, unless it's only a pixel or two wide.
+- A cut: it's at the unit nearest to the exact area, and the smear keeps its strength up to the
+  window's edge. Many events with a few units inside aren't heaped on one pixel.
+- The counts' CSV: its order, its digits and which names are quoted.
 - The colors: the scale is logarithmic, has no jump, and is never lighter for more ink.
 - The file: its header, and that each lane's pixels are in the right place in it.
-- The title, the names, the axis's labels and the key's marks.
-- That the picture isn't sent to a terminal, or written over an input.
+- The title, the names, the figures beside the lanes, the axis's labels and the key's marks.
+- That the picture isn't sent to a terminal, and that no output is written over an input.
 
 ## What's checked at run time
 
