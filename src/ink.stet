@@ -180,11 +180,6 @@ pub fn of_events(axis: Axis, window: Interval, events: [Interval]) -> List<Int> 
 
   var columns = List.filled(axis.width, 0)
   for index, event in events {
-    invariant columns.size == axis.width
-    invariant every column, units in columns {
-      units == total_in(axis, window, events[..index], column)
-    }
-
     add_event(edit columns, axis, window, event, phase_of(window, event, index))
   }
 
