@@ -28,8 +28,8 @@ be valid CSV too.
 | `--from TIME`, `--to TIME` | Choose a window, with both ends included. One that's left out is the earliest, or latest, time of any event. |
 | `--counts` | Writes each lane's figures as CSV, in place of the picture. |
 
-The axis covers the window, or else all the events, and is labeled in UTC. The key below it shows how
-many events' worth of ink each color stands for.
+The axis covers the window, or else all the events, and is labeled in UTC. The key below it shows
+how many events' worth of ink each color stands for.
 
 A window divides each event's ink into the parts before, inside and after it, by the area under the
 event's whole gradient. Only what's inside is drawn. If a lane's events reach outside, the events'
@@ -67,15 +67,16 @@ over an input.
 
 - An end that's left out cuts off no event, so with no window every event is on the axis. With both
   ends, the window is the interval of a row that has those times.
-- Whatever the window, an event's ink before, inside and after it adds up to exactly a billion units.
-  No part is negative, or has ink unless the event's interval reaches there. An exact event is wholly
-  in one part.
-- A lane's `before`, `inside` and `after` are the sums of its events' parts. `certain` and `possible`
-  count just the events described above, and `inside` is between the two.
+- Whatever the window, an event's ink before, inside and after it adds up to exactly a billion
+  units. No part is negative, or has ink unless the event's interval reaches there. An exact event
+  is wholly in one part.
+- A lane's `before`, `inside` and `after` are the sums of its events' parts. `certain` and
+  `possible` count just the events described above, and `inside` is between the two.
 - Ink is rounded to the nearest hundredth of an event, and a half goes up.
 
 These go by times as they're drawn, so one in a leap second counts in a neighboring second. That a
-cut follows the area under the gradient, and that each figure is written in its place, are only tested.
+cut follows the area under the gradient, and that each figure is written in its place, are only
+tested.
 
 **Ink**
 
@@ -84,7 +85,8 @@ cut follows the area under the gradient, and that each figure is written in its 
   share depends only on its event, the window and the axis, and for an event that's cut, on its
   place in its lane.
 - An event's shares add up to exactly its inside part, however wide its interval is. None is
-  negative, and it has none in a column unless that holds a time in both its interval and the window.
+  negative, and it has none in a column unless that holds a time in both its interval and the
+  window.
 - An exact event in the window has all of its ink in the column that holds its time.
 - A tick's ink is a billion units for each of those in its column. A vague event adds none, however
   narrow it is, or however little of it is inside.
@@ -98,7 +100,8 @@ window which were read are the ones that get inked, drawn and counted is only te
   is the fullest column in the picture, or one event if that's more.
 - Each pixel of a lane's band has the scale's color for its column's ink, and no name, figure or
   guide covers it.
-- A column reaches past the band only if it has a tick, and there it has the color for the tick's ink.
+- A column reaches past the band only if it has a tick, and there it has the color for the tick's
+  ink.
 
 These stop at each lane's own strip of pixels. They don't say which color the scale gives to an
 amount of ink, or how the strips are joined into a file.
