@@ -1,16 +1,13 @@
 # Notes
 
 ## Open questions
-- **Should a window see a leap second that the axis doesn't?** Here it doesn't: an event is counted
-  where it's drawn, so that the figures match the picture. An event at 23:59:60.5 is then inside a
-  window from 00:00:00, and a window from 23:59:60.5 that runs on past the leap second begins at
-  23:59:59.5, as a row does. An end that's left out is also taken from where the events are drawn.
-- **Does an instant hold any of a vague event's ink?** Here it doesn't, since it has no area. So an
-  event that only touches the window, or a window of one instant, adds to `possible` and not to
-  `inside`, even if the event is a nanosecond long.
-- **Is a figure the sum of whole units of ink, or of exact areas?** Here it's whole units, since it
-  has to be just what's drawn. So three events that each have 0.408333... come to a billionth less
-  than 1.225, and print as 1.22.
+- **What becomes of an event that's shifted past an end of the axis?** The axis can't follow it, so
+  here it's cut as a window cuts it, even with no `--from` or `--to`. It's counted as `before` or
+  `after`, in `--counts` too, and the picture gains the figures and the window's title. That happens
+  whenever the log's first event is shifted earlier, or its last one later.
+- **Should the axis also stay on the same pixels from one shift to the next?** Here it only keeps
+  its times and its width. It begins after the widest label and `before` figure, so it can move
+  sideways as those change. A `--lane` with a long name holds it still against the labels.
 
 ## Rules that must always hold
 1. Every event has exactly the same amount of ink, however wide its interval is. Whatever the
@@ -26,6 +23,9 @@
 6. A vague event looks like a smear, and never like a spike, unless it fits in a pixel or two. It
    never gets a tick, however little of it is inside the window.
 7. The ink that's drawn in a lane is exactly its `inside` ink, before rounding.
+8. A shift moves each of its service's events by exactly that much, to the nanosecond, and moves no
+   other event.
+9. No shift changes the times that the axis covers.
 
 ## Other rules
 - A lane is one row of ink that's stretched to the lane's height, so "one pixel" is one column.
@@ -58,11 +58,18 @@
   millisecond.
 - `--from` and `--to` are read as a row's `earliest` and `latest` are. If both are given, a window
   that ends before it starts is refused before any input is read.
+- A window doesn't see a leap second: an event is counted where it's drawn. So one at 23:59:60.5 is
+  inside a window from 00:00:00, and a window from 23:59:60.5 that runs on past the leap second
+  begins at 23:59:59.5, as a row does.
+- An end of the window that's left out is taken from where the events are drawn with no shift. So a
+  shift never changes whether a window is refused.
 - With a window, every row is still checked and every service keeps its lane and its place. A window
   may hold no events, but the input may not.
 - An event's ink is divided at the window's ends by the area under its whole gradient, to the
   nearest unit, whatever `--width` is. A figure is the sum of those units, rounded to two decimals
-  with halves up.
+  with halves up. So three events that each have 0.408333... print as 1.22.
+- An instant holds none of a vague event's ink. So an event that only touches the window, or a
+  window of one instant, adds to `possible` and not to `inside`.
 - A window's axis is that of a log that spans just the window, and its ends stay blank. Only the ink
   inside is drawn, and only that sets the color scale.
 - A cut smear reaches the window's edge at the strength that it has there. It takes no longer to
@@ -70,7 +77,16 @@
   its lane, so that those of many events don't pile up.
 - A lane has a `before` or `after` figure if any of its events reaches that way, even if it's 0.00.
   The figures are outside the axis, and cover no ink or name.
-- With neither `--from` nor `--to`, the picture has no figures, and its title gives no window.
+- With neither `--from` nor `--to`, the picture has no figures, and its title gives no window,
+  unless a shift takes some of an event outside the window.
+- In `--shift`, the service's name is what comes before the last `=`, and is read as `--lane`'s is.
+  The seconds have no spaces or exponent, and a point needs a digit on each side.
+- A shift that can't be read or is too large, or a second one for a service, is refused before any
+  input is read. One for a service with no lane is refused after, unless the input is refused first.
+  A shift of zero is checked like any other, and otherwise changes nothing, not even the label.
+- `--shift` gives no service a lane, and moves no lane. A blank lane from `--lane` may be shifted.
+- A time in a leap second is shifted from where it's drawn with no shift. An event may be shifted
+  out of the years 0 to 9999, and is still counted.
 - `--counts` writes a name as it was read, even to a terminal, and quotes it only if it holds a
   comma, a quote, a line feed or a carriage return.
 - The picture isn't printed to a terminal, though the counts may be. For either, `--out` can't name
