@@ -8,6 +8,10 @@ pub const second = 1000 * millisecond
 // nanoseconds that some logs have, and so move their events.
 pub type Time = i128 where -62_167_219_200_000_000_000 <= it < 253_402_300_800_000_000_000
 
+// The nanoseconds that are added to a service's times, to correct its clock.
+pub type Shift = Int where -max_shift <= it <= max_shift
+const max_shift = 86_400 * second
+
 // Both ends are included.
 pub data Interval { earliest: Time, latest: Time } where earliest <= latest
 
