@@ -2,7 +2,7 @@
 import time
 import ./axis { Axis }
 import ./canvas { text_width }
-import ./times { Time, second }
+import ./times { CalendarTime, second }
 
 const minute = 60 * second
 const hour = 60 * minute
@@ -39,7 +39,7 @@ pub fn along(axis: Axis) -> List<Mark> {
   var next = axis.start + (-axis.start).floor_mod(spacing)
   while next < axis.end() {
     // The axis may stick out past the years 0 to 9999, where there's no date to write.
-    if Time.of(next) is some(at) {
+    if CalendarTime.of(next) is some(at) {
       var label = List<Text>()
       if spacing < day { label.push(time_of_day(at, spacing)) }
       if date(at) != last_date { label.push(date(at)) }
@@ -59,17 +59,17 @@ fn has_room(axis: Axis, spacing: i128) -> Bool {
 }
 
 // Writes a time in full, with no zeros at the end of its fraction.
-pub fn date_and_time(at: Time) -> Text {
+pub fn date_and_time(at: CalendarTime) -> Text {
   var precision = second
   while at % precision != 0 { precision /= 10 }
 
   "{date(at)} {time_of_day(at, precision)}"
 }
 
-fn date(at: Time) -> Text { "{time.Date.from_day_number(Int(at.floor_div(day)))}" }
+fn date(at: CalendarTime) -> Text { "{time.Date.from_day_number(Int(at.floor_div(day)))}" }
 
 // Writes just enough digits to tell marks that are `spacing` apart from each other.
-fn time_of_day(at: Time, spacing: i128) -> Text {
+fn time_of_day(at: CalendarTime, spacing: i128) -> Text {
   since_midnight = Int(at.floor_mod(day))
   var text = "{(since_midnight / hour).zero_pad(2)}:{(since_midnight % hour / minute).zero_pad(2)}"
   if spacing < minute {

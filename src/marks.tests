@@ -30,7 +30,8 @@ test "each label reads back as a time in its column, and none overlap" (
 ) {
   axis = Axis.covering(extent, width)
   marks = along(axis)
-  is_within_calendar = Time.of(axis.start) is not none and Time.of(axis.end()) is not none
+  is_within_calendar =
+    CalendarTime.of(axis.start) is not none and CalendarTime.of(axis.end()) is not none
   if is_within_calendar { expect marks.size > 0 }
 
   var shown_date = "", free_from = Int.min_value()
@@ -50,6 +51,6 @@ test "each label reads back as a time in its column, and none overlap" (
 expect date_and_time(0) == "1970-01-01 00:00:00"
 expect date_and_time(-250 * times.millisecond) == "1969-12-31 23:59:59.75"
 
-test "a time that's written in full reads back as itself" (at: Time) {
+test "a time that's written in full reads back as itself" (at: CalendarTime) {
   expect times.parse("{date_and_time(at)}Z")?.time == at
 }

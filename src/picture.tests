@@ -103,7 +103,10 @@ test "an exact event at a round time is right above that time's mark" {
   expect image.shows(x - 48, top_of(2) + mark_height + 4, "00:00:10")
 }
 
-test "any names and times fit in the picture" (first: (Text, Interval), second: (Text, Interval)) {
+// Any times that a row, or --from and --to, can give.
+type AsRead = Interval where it.is_in_calendar()
+
+test "any names and times fit in the picture" (first: (Text, AsRead), second: (Text, AsRead)) {
   plot = plot_of([(first.0, first.1), (second.0, second.1)])
   expect Image.of(plot).width > plot.axis.width
 }
@@ -260,7 +263,7 @@ test "events outside the window aren't drawn, and don't set the scale" {
   expect image.bytes[..image.bytes.size - image.width * notes_height * 3].ends_with(key.bytes)
 }
 
-test "any window fits in the picture" (event: (Text, Interval), span: Interval) {
+test "any window fits in the picture" (event: (Text, Interval), span: AsRead) {
   plot = zoomed([(event.0, event.1)], span)
   expect Image.of(plot).width > plot.axis.width
 }

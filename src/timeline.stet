@@ -1,5 +1,5 @@
 // Each service's events, with the services in the order in which they were first named.
-import ./times { Interval }
+import ./times { Interval, Shift }
 
 // A Map keeps its keys in the order they were added, and that's the order of the lanes.
 pub type Timeline { pub readonly lanes: Map<Text, List<Interval>> }
@@ -31,6 +31,36 @@ pub fn Timeline.add(edit self, service: Text, event: Interval) {
   }
 
   @lanes.get_or_insert(service, []).push(event)
+}
+
+pub data NoLane { service: Text }
+
+// Corrects the services' clocks, once all of their events have been added.
+pub fn Timeline.shift(edit self, shifts: Map<Text, Shift>) {
+  claim fails == any service, _ in shifts { not (old @lanes).has(service) }
+  claim @lanes.keys() == (old @lanes).keys()
+
+  // Each event moves by just its own service's shift, or stays where it is if there's none.
+  claim if succeeds {
+    every service, events in @lanes {
+      is_moved((old @lanes)[service], events, shifts.get(service) else 0)
+    }
+  }
+
+  for service, _ in shifts {
+    if not @lanes.has(service) { fail NoLane { service } }
+  }
+
+  for service, shift in shifts {
+    for edit event in @lanes[service] { event = event.shifted(shift) }
+  }
+}
+
+spec fn is_moved(before: [Interval], after: [Interval], nanoseconds: Int) -> Bool {
+  after.size == before.size and every index, event in after {
+    event.earliest - before[index].earliest == nanoseconds
+      and event.latest - before[index].latest == nanoseconds
+  }
 }
 
 // Returns the shortest interval that holds every event, or none if there are no events.

@@ -1,3 +1,5 @@
+import ./times { CalendarTime }
+
 type Service = web | queue | database
 type Step = named(Service) | event(Service, Interval)
 
@@ -24,4 +26,28 @@ test "lanes are in the order of first mention, and hold their own events" (steps
 
   expect timeline.extent()?.earliest == added.map(pair => pair.1.earliest).min()
   expect timeline.extent()?.latest == added.map(pair => pair.1.latest).max()
+}
+
+test "a shift moves its own service's events, even out of the calendar, and no others" (
+  a: CalendarTime,
+  b: CalendarTime,
+  shift: Shift,
+) {
+  (earliest, latest) = (min(a, b), max(a, b))
+  event = Interval { earliest, latest }
+  var timeline = Timeline.new()
+  for service in ["web", "db", "api", "db"] { timeline.add(service, event) }
+  timeline.shift(Map.of_pairs([("api", 0), ("db", shift)]))
+
+  moved = Interval { earliest: earliest + shift, latest: latest + shift }
+  expect timeline.lanes.keys() == ["web", "db", "api"]
+  expect timeline.lanes.values() == [[event], [moved, moved], [event]]
+}
+
+test "a shift needs a lane, though that may be blank" {
+  var timeline = Timeline.new()
+  timeline.name_service("db")
+  expect timeline.shift(Map.of_pairs([("db", 1), ("Db", 0)])) fails NoLane { service: "Db" }
+  timeline.shift(Map.of_pairs([("db", 1)]))
+  expect timeline.lanes.values() == [[]]
 }

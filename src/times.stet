@@ -6,11 +6,16 @@ pub const second = 1000 * millisecond
 
 // Nanoseconds since 1970, in the years 0 to 9999 that RFC 3339 can write. A Moment would drop the
 // nanoseconds that some logs have, and so move their events.
-pub type Time = i128 where -62_167_219_200_000_000_000 <= it < 253_402_300_800_000_000_000
+pub type CalendarTime = i128 where calendar_start <= it < calendar_end
+const calendar_start: i128 = -62_167_219_200_000_000_000
+const calendar_end: i128 = 253_402_300_800_000_000_000
 
 // The nanoseconds that are added to a service's times, to correct its clock.
 pub type Shift = Int where -max_shift <= it <= max_shift
 const max_shift = 86_400 * second
+
+// A time that an event may have. A shift can take one out of the calendar's years.
+pub type Time = i128 where calendar_start - max_shift <= it < calendar_end + max_shift
 
 // Both ends are included.
 pub data Interval { earliest: Time, latest: Time } where earliest <= latest
@@ -28,7 +33,7 @@ pub fn parse(text: Str) -> Stamp? {
   at = i128(seconds) * second + nanoseconds
 
   // With an offset, a leap second can be the last of the year before 0.
-  if is_leap and Time.of(at - second) is none { return none }
+  if is_leap and CalendarTime.of(at - second) is none { return none }
 
   Stamp { time: at, is_leap }
 }
@@ -59,6 +64,18 @@ pub fn Interval.between(earliest: Stamp, latest: Stamp) -> Interval? {
   // An event that runs on past its leap second begins in the second before, to keep its length.
   outlasts_leap = earliest.is_leap and latest.second_number() > earliest.second_number()
   Interval { earliest: earliest.time - if outlasts_leap { second } else { 0 }, latest: latest.time }
+}
+
+pub fn Interval.is_in_calendar(self) -> Bool {
+  calendar_start <= @earliest and @latest < calendar_end
+}
+
+// Only times as they were read have room for any shift.
+pub fn Interval.shifted(self, shift: Shift) -> Interval {
+  require @is_in_calendar()
+  claim never panics
+
+  Interval { earliest: @earliest + shift, latest: @latest + shift }
 }
 
 pub fn Interval.is_exact(self) -> Bool { @earliest == @latest }

@@ -2,12 +2,12 @@
 import ./timeline { Timeline }
 import ./times { Interval, Stamp }
 
-// `is_chosen` says whether the user gave either end.
-pub data Window { span: Interval, is_chosen: Bool }
+// `is_chosen` says whether the user gave either end. Neither is ever shifted, so both have dates.
+pub data Window { span: Interval, is_chosen: Bool } where span.is_in_calendar()
 
 pub type Refusal = no_events | backward
 
-// An end that's left out is the earliest, or latest, time of any event.
+// An end that's left out is the earliest, or latest, time of any event, before any is shifted.
 pub fn Window.of(timeline: Timeline, from: Stamp?, to: Stamp?) -> Window {
   claim (fails Refusal.no_events) == every _, events in timeline.lanes { events.is_empty() }
   claim if from is none and to is none { never (fails Refusal.backward) }
