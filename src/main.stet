@@ -7,6 +7,7 @@ import ./counts
 import ./input
 import ./picture
 import ./plot { Plot }
+import ./shift
 import ./timeline { Timeline }
 import ./times { Interval, Stamp }
 import ./window { Window }
@@ -18,6 +19,7 @@ data Options {
   lanes: List<Text>,    // put this service's lane next, ahead of those in the input
   from: Text?,          // begin the window at this time, and not at the first event
   to: Text?,            // end the window at this time, and not at the last event
+  shifts: List<Text>,   // add this many seconds to a service's times, as in db=+2
   counts: Bool,         // write each lane's figures as CSV, in place of the picture
   out: cli.File?,       // save the picture or the counts here, instead of printing them
   width: Width = 1200,  // the width of the time axis, in pixels
@@ -28,6 +30,7 @@ Options is cli.Cli {
   lanes as "-l --lane SERVICE",
   from as "--from TIME",
   to as "--to TIME",
+  shifts as "--shift SERVICE=SECONDS",
   out as "-o --out FILE",
   width as "-w --width PIXELS"
 }
@@ -108,6 +111,10 @@ fn run(options: Options) {
     fail failure_for(:backward)
   }
 
+  shifts = shift.read_all(options.shifts) catch refusal {
+    fail Failure { exit_code: cannot_start, message: refusal.message() }
+  }
+
   // The counts may be printed on a terminal, but --out keeps a picture's rules.
   prints_text = options.counts and options.out is none
   is_refused = (not prints_text and goes_to_terminal(options.out)) catch e {
@@ -134,7 +141,13 @@ fn run(options: Options) {
   if options.files.is_empty() { read_events(edit timeline, none, options.out) }
   for file in options.files { read_events(edit timeline, file, options.out) }
 
+  // The window comes first, so that no shift can move the axis.
   shown = Window.of(timeline, from, to) catch refusal { fail failure_for(refusal) }
+  timeline.shift(shifts) catch e {
+    message = "--shift names {e.service}, which has no lane"
+    fail Failure { exit_code: cannot_start, message }
+  }
+
   {
     if options.counts {
       text = counts.to_csv(timeline, shown.span)
