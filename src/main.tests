@@ -384,6 +384,15 @@ test "a wrong shift is refused, and the message says what's wrong" with scenario
   })
 }
 
+test "a shifted picture is that of rewritten rows, and a zero changes nothing" with scenarios {
+  log = log_of(["db,2027-01-07T14:00:01Z,2027-01-07T14:00:04.5Z"]) + api_row
+  rewritten = log_of(["db (+2.5 s),2027-01-07T14:00:03.5Z,2027-01-07T14:00:07Z"]) + api_row
+  with_tool(() => {
+    expect picture_from("--shift db=02.50", input: log) == picture_from("", input: rewritten)
+    expect picture_from("--shift db=-0 --shift api=0.0", input: log) == picture_from("", input: log)
+  })
+}
+
 test "a shift doesn't move an end that's left out, so what passes it is counted" with scenarios {
   // Unshifted, db's event has the first and last times.
   (options, counts_of_db) = each(

@@ -5,6 +5,7 @@ import ./legend
 import ./marks { Mark }
 import ./palette { Scale }
 import ./plot { Lane, Plot }
+import ./shift
 
 // Sizes are in pixels. A lane has a band for its ink, and a tick reaches past the band on both
 // sides, so that it stands out even in a dark smear.
@@ -32,6 +33,11 @@ const notes_height = notes.size * line_height + margin
 // `before` figures have a column between the names and the axis, which is `figure_room` wide.
 data Layout { left: Int, width: Int, marks: List<Mark>, figure_room: Size }
 
+// A lane's name says if its service's clock was corrected.
+fn name_of(lane: Lane) -> Text {
+  if lane.shift == 0 { lane.service } else { "{lane.service} ({shift.text(lane.shift)} s)" }
+}
+
 // Each of these is empty if no event reaches that side of the window.
 fn before_figure(lane: Lane) -> Text {
   if lane.counts.reaches_before { counts.figure(lane.counts.before) } else { "" }
@@ -49,7 +55,7 @@ fn room_for(figure: Str) -> Size {
 fn Layout.of(plot: Plot) -> Layout {
   var widest_name = 0, figure_room = 0, after = 0
   for lane in plot.lanes {
-    widest_name = max(widest_name, text_width(lane.service))
+    widest_name = max(widest_name, text_width(name_of(lane)))
     figure_room = max(figure_room, room_for(before_figure(lane)))
     after = max(after, room_for(after_figure(lane)))
   }
@@ -135,9 +141,9 @@ fn draw_lane(layout: Layout, scale: Scale, lane: Lane) -> Canvas {
   }
 
   var canvas = Canvas.new(layout.width, lane_height)
-  (before, after) = (before_figure(lane), after_figure(lane))
-  name_left = layout.left - layout.figure_room - label_gap - text_width(lane.service)
-  canvas.write(name_left, text_top, lane.service, palette.text)
+  (name, before, after) = (name_of(lane), before_figure(lane), after_figure(lane))
+  name_left = layout.left - layout.figure_room - label_gap - text_width(name)
+  canvas.write(name_left, text_top, name, palette.text)
   canvas.write(layout.left - label_gap - text_width(before), text_top, before, palette.text)
 
   // Guides are only drawn between the lanes, where they can't be taken for ink.

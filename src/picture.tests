@@ -1,7 +1,7 @@
 import ./ink
 import ./palette { Pixel }
 import ./timeline { Timeline }
-import ./times { Interval }
+import ./times { Interval, Shift }
 import ./window { Window }
 
 // A picture that's been read back from its PPM file.
@@ -313,4 +313,29 @@ test "a window's picture says what the figures mean" {
   top = image.height - notes_height
   expect image.shows(left, top, "left of a lane: events' worth before the window")
   expect image.shows(left, top + line_height, "right of a lane: events' worth after the window")
+}
+
+// The axis is from 0 to 30 seconds, as web's event is.
+fn shifted(shift: Shift) -> Plot {
+  var timeline = Timeline.new()
+  timeline.add("web", seconds(0, 30))
+  timeline.add("db", seconds(10, 10))
+  window = Window.of(timeline, none, none)
+  timeline.shift(Map.of_pairs([("db", shift)]))
+  Plot.of(timeline, window, 600)
+}
+
+test "a shifted lane's name gives its shift, and no other lane's does" {
+  (shift, name) = each(
+    (2 * times.second, "db (+2 s)"),
+    (-1500 * times.millisecond, "db (-1.5 s)"),
+    (1, "db (+0.000000001 s)"),
+    (0, "db"),
+  )
+
+  (image, right) = (Image.of(shifted(shift)), Layout.of(shifted(shift)).left - label_gap)
+  for lane, expected in ["web", name] {
+    expect image.shows(right - text_width(expected), top_of(lane) + text_top, expected)
+    expect image.is_blank(0, right - text_width(expected), top_of(lane))
+  }
 }

@@ -3,12 +3,13 @@ import ./axis { Axis, Width }
 import ./counts { Counts }
 import ./ink
 import ./timeline { Timeline }
-import ./times { Interval }
+import ./times { Interval, Shift }
 import ./window { Window }
 
 // Both lists have the units of ink in each column. `exact_ink` is the part from exact events.
 pub type Lane {
   pub readonly service: Text,
+  pub readonly shift: Shift,
   pub readonly counts: Counts,
   pub readonly ink: List<Int>,
   pub readonly exact_ink: List<Int>,
@@ -25,12 +26,16 @@ pub fn Plot.of(timeline: Timeline, window: Window, width: Width) -> Plot {
   claim result.window == window and result.axis == Axis.covering(window.span, width)
   claim result.lanes.size == timeline.lanes.size and every index, lane in result.lanes {
     lane.service == timeline.lanes.key_at(index)
+      and lane.shift == timeline.shift_of(lane.service)
       and lane.holds(result.axis, window.span, timeline.lanes.value_at(index))
       and lane.has_ticks_of(result.axis, window.span, timeline.lanes.value_at(index))
   }
 
   axis = Axis.covering(window.span, width)
-  lanes = timeline.lanes.map((service, events) => Lane.of(axis, window.span, service, events))
+  lanes = timeline.lanes.map((service, events) => {
+    Lane.of(axis, window.span, service, events, timeline.shift_of(service))
+  })
+
   Plot { window, axis, lanes }
 }
 
@@ -54,9 +59,15 @@ spec fn Lane.has_ticks_of(self, axis: Axis, window: Interval, events: [Interval]
   }
 }
 
-fn Lane.of(axis: Axis, window: Interval, service: Text, events: [Interval]) -> Lane {
+fn Lane.of(
+  axis: Axis,
+  window: Interval,
+  service: Text,
+  events: [Interval],
+  shift: Shift = 0,
+) -> Lane {
   proved require axis.covers(window)
-  claim result.service == service and result.holds(axis, window, events)
+  claim result.service == service and result.shift == shift and result.holds(axis, window, events)
   claim result.has_ticks_of(axis, window, events)
 
   exact_events = events.filter(event => event.is_exact())
@@ -72,6 +83,7 @@ fn Lane.of(axis: Axis, window: Interval, service: Text, events: [Interval]) -> L
 
   Lane {
     service,
+    shift,
     counts: Counts.of(window, events),
     ink: ink.of_events(axis, window, events),
     exact_ink: ink.of_events(axis, window, exact_events),

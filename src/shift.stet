@@ -29,18 +29,23 @@ pub fn read_all(values: [Text]) -> Map<Text, Shift> {
   shifts
 }
 
-fn read_seconds(text: Str) -> Shift {
+fn read_seconds(seconds: Str) -> Shift {
   // By itself, `decimal.read` would also take 1e3, .5 and a tenth decimal that's 0.
-  (whole, fraction) = (text.strip_prefix("+") else text.trim_prefix("-")).cut('.')
+  (whole, fraction) = (seconds.strip_prefix("+") else seconds.trim_prefix("-")).cut('.')
   decimals = fraction else "0"
   if not is_digits(whole) or not is_digits(decimals) or decimals.size > 9 {
     fail Refusal.unreadable
   }
 
-  nanoseconds = decimal.read(text, 9) else fail Refusal.too_large
+  nanoseconds = decimal.read(seconds, 9) else fail Refusal.too_large
   Shift.of(nanoseconds) else fail Refusal.too_large
 }
 
-fn is_digits(text: Str) -> Bool {
-  not text.is_empty() and text.bytes.all(byte => byte.is_digit())
+fn is_digits(part: Str) -> Bool {
+  not part.is_empty() and part.bytes.all(byte => byte.is_digit())
+}
+
+// Writes a shift in seconds, with a sign and no needless zeros.
+pub fn text(shift: Shift) -> Text {
+  "{if shift < 0 { "-" } else { "+" }}{decimal.text(shift.abs(), 9).without_trailing_zeros()}"
 }

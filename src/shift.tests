@@ -39,3 +39,10 @@ test "the name is what comes before the last =, without the spaces around it" {
 test "a second shift for a service is refused, even if it's the same or zero" {
   expect read_all(["db={each(0, 1)}", "api=1", " db ={each(0, 1)}"]) fails :repeated("db")
 }
+
+test "a shift is written with a sign, and no needless zeros" {
+  written = each("+2", "-1.5", "+0.25", "+100", "-10.01", "-0.000000001", "+86400")
+  expect text(read_one(written)) == written
+}
+
+test "any shift reads back as itself" (shift: Shift) { expect read_one(text(shift)) == shift }

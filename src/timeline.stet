@@ -2,12 +2,15 @@
 import ./times { Interval, Shift }
 
 // A Map keeps its keys in the order they were added, and that's the order of the lanes.
-pub type Timeline { pub readonly lanes: Map<Text, List<Interval>> }
+pub type Timeline {
+  pub readonly lanes: Map<Text, List<Interval>>,
+  shifts: Map<Text, Shift>,  // what's already been added to the times in `lanes`
+}
 
 pub fn Timeline.new() -> Timeline {
   claim result.lanes.is_empty()
 
-  Timeline { lanes: Map() }
+  Timeline { lanes: Map(), shifts: Map() }
 }
 
 // A new service goes last, and one that's named again moves nothing.
@@ -37,6 +40,7 @@ pub data NoLane { service: Text }
 
 // Corrects the services' clocks, once all of their events have been added.
 pub fn Timeline.shift(edit self, shifts: Map<Text, Shift>) {
+  require @shifts.is_empty()
   claim fails == any service, _ in shifts { not (old @lanes).has(service) }
   claim @lanes.keys() == (old @lanes).keys()
 
@@ -47,6 +51,10 @@ pub fn Timeline.shift(edit self, shifts: Map<Text, Shift>) {
     }
   }
 
+  claim if succeeds {
+    every service: Text { @shift_of(service) == (shifts.get(service) else 0) }
+  }
+
   for service, _ in shifts {
     if not @lanes.has(service) { fail NoLane { service } }
   }
@@ -54,7 +62,11 @@ pub fn Timeline.shift(edit self, shifts: Map<Text, Shift>) {
   for service, shift in shifts {
     for edit event in @lanes[service] { event = event.shifted(shift) }
   }
+
+  @shifts = shifts
 }
+
+pub fn Timeline.shift_of(self, service: Text) -> Shift { @shifts.get(service) else 0 }
 
 spec fn is_moved(before: [Interval], after: [Interval], nanoseconds: Int) -> Bool {
   after.size == before.size and every index, event in after {
