@@ -511,3 +511,46 @@ fn expect_output(arguments: Str, csv: Str, timeline: Timeline, shown: Window, wi
       == CommandResult { stdout: counts.to_csv(timeline, shown.span) }
   })
 }
+
+// Each service's shift, in milliseconds.
+type ShiftMilliseconds = Int where -20_000 <= it <= 20_000
+
+// The model adds each shift to the rows by itself, and takes the window from the rows as they were.
+test "with shifts, the output is that of the moved events in the unshifted window" (
+  rows: Rows,
+  shifts: [ShiftMilliseconds; 3],
+) with scenarios {
+  var csv: Text = header, arguments = "--width 600", ends = List<Int>()
+  var moved = Timeline.new(), labeled = Timeline.new()
+  for row in rows {
+    (name, shift) = (names[row.name], shifts[row.name])
+    (earliest, latest) =
+      (min(row.a, row.b), if row.is_exact { min(row.a, row.b) } else { max(row.a, row.b) })
+    csv.add("{name},{timestamp(earliest, row.offset)},{timestamp(latest, 0)}\n")
+    ends.extend([earliest, latest])
+
+    seconds = "{if shift < 0 { "" } else { "+" }}{F64(shift) / 1000}"
+    if not moved.lanes.has(name) { arguments.add(" --shift {name}={seconds}") }
+    event = in_minute(earliest + shift, latest + shift)
+    moved.add(name, event)
+    labeled.add(if shift == 0 { name } else { "{name} ({seconds} s)" }, event)
+  }
+
+  span = in_minute(ends.min() else panic("there are rows"), ends.max() else panic("there are rows"))
+  is_cut = not span.contains(moved.extent() else panic("there are rows"))
+  var expected = List<u8>()
+  plot = Plot.of(labeled, Window { span, is_chosen: is_cut }, 600)
+  picture.write_ppm(plot, bytes => expected.extend(bytes))
+  with_tool(() => {
+    expect picture_from(arguments, input: csv) == expected
+    expect run_command("{arguments} --counts", input: csv)
+      == CommandResult { stdout: counts.to_csv(moved, span) }
+  })
+}
+
+fn in_minute(earliest: Int, latest: Int) -> Interval {
+  Interval {
+    earliest: minute_start + earliest * times.millisecond,
+    latest: minute_start + latest * times.millisecond,
+  }
+}

@@ -93,18 +93,18 @@ pub fn write_ppm<E>(plot: Plot, add: fn([u8]) fails E) {
     + plot.lanes.size * lane_height
     + axis_height
     + legend.height
-    + if plot.window.is_chosen { notes_height } else { 0 }
+    + if plot.shows_window() { notes_height } else { 0 }
   add("P6\n{layout.width} {height}\n255\n")
   add(draw_title(layout, plot).bytes)
   for lane in plot.lanes { add(draw_lane(layout, scale, lane).bytes) }
   add(draw_axis(layout, plot.axis.width).bytes)
   add(legend.draw(layout.width, layout.left, scale).bytes)
-  if plot.window.is_chosen { add(draw_notes(layout).bytes) }
+  if plot.shows_window() { add(draw_notes(layout).bytes) }
 }
 
 fn title(plot: Plot) -> Text {
   events = plot.lanes.sum(lane => lane.counts.events).with_noun("event", "events")
-  if not plot.window.is_chosen { return "{events}, with times in UTC" }
+  if not plot.shows_window() { return "{events}, with times in UTC" }
 
   possible = plot.lanes.sum(lane => lane.counts.possible).with_commas()
   from = marks.date_and_time(plot.window.span.earliest)

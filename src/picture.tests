@@ -339,3 +339,26 @@ test "a shifted lane's name gives its shift, and no other lane's does" {
     expect image.is_blank(0, right - text_width(expected), top_of(lane))
   }
 }
+
+test "with no window, a picture says what a shift took past an end of the axis" {
+  plot = shifted(each(-11, 21) * times.second)
+  (image, left) = (Image.of(plot), Layout.of(plot).left)
+  figure_left = if plot.lanes[1].shift < 0 {
+    left - label_gap - text_width("1.00")
+  } else {
+    left + 610
+  }
+
+  expect marked_columns(plot, 1, band_top, palette.blank_lane) == []
+  expect image.shows(figure_left, top_of(1) + text_top, "1.00")
+  expect image.shows(left, margin, "1 of 2 events may be in the window from 1970-01-01 00:00:00 to")
+  expect image.shows(left, image.height - notes_height, notes[0])
+}
+
+test "a shift that only reaches an end of the axis moves its tick, and adds no window" {
+  (shift, column) = each((-10 * times.second, 12), (20 * times.second, 587))
+  plot = shifted(shift)
+  expect marked_columns(plot, 1, band_top, palette.blank_lane) == [column]
+  expect Image.of(plot).shows(Layout.of(plot).left, margin, "2 events, with times in UTC")
+  expect Image.of(plot).height == Image.of(shifted(0)).height
+}

@@ -90,6 +90,12 @@ fn Lane.of(
   }
 }
 
+// Whether the picture has to say what its window is. Even if the user chose none, a shift can take
+// an event past an end of the axis.
+pub fn Plot.shows_window(self) -> Bool {
+  @window.is_chosen or @lanes.any(lane => lane.counts.reaches_before or lane.counts.reaches_after)
+}
+
 // The most ink that any lane has in one column.
 pub fn Plot.fullest_column(self) -> Int {
   claim every lane in @lanes {
