@@ -101,6 +101,20 @@ fn run(options: Options) {
 
   claim before read_events(_, file, _) { file == options.files.get(read_events.calls.size) }
 
+  // The window is chosen before any event is shifted, and is the one that's drawn or counted.
+  claim before Window.of(_, _, _) { Timeline.shift never called }
+  claim before Plot.of(_, used, _) { last Window.of returned chosen and used == chosen }
+  claim before counts.to_csv(_, used) { last Window.of returned chosen and used == chosen.span }
+
+  // The shifts that were read are applied once, before anything is drawn or counted.
+  claim before Timeline.shift(_, used) {
+    last shift.read_all returned given and identical(used, given)
+  }
+
+  claim Timeline.shift.calls.size <= 1
+  claim before Plot.of(_, _, _) { Timeline.shift returned _ }
+  claim before counts.to_csv(_, _) { Timeline.shift returned _ }
+
   // There's no other way to print or save.
   claim never uses Stdout except [io.save_or_print]
   claim never uses files except [files.read, io.save_or_print]

@@ -19,6 +19,9 @@ pub type Lane {
 
   // The ink that's drawn is just what's counted as inside the window.
   claim @ink.sum() == @counts.inside
+  claim @counts.reaches_before
+    or @counts.reaches_after
+    or @counts.inside == @counts.events * ink.per_event
 
 pub data Plot { window: Window, axis: Axis, lanes: List<Lane> }
 
@@ -93,6 +96,9 @@ fn Lane.of(
 // Whether the picture has to say what its window is. Even if the user chose none, a shift can take
 // an event past an end of the axis.
 pub fn Plot.shows_window(self) -> Bool {
+  // It does whenever any ink isn't drawn.
+  claim result or every lane in @lanes { lane.ink.sum() == lane.counts.events * ink.per_event }
+
   @window.is_chosen or @lanes.any(lane => lane.counts.reaches_before or lane.counts.reaches_after)
 }
 

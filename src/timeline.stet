@@ -60,10 +60,24 @@ pub fn Timeline.shift(edit self, shifts: Map<Text, Shift>) {
   }
 
   for service, shift in shifts {
-    for edit event in @lanes[service] { event = event.shifted(shift) }
+    invariant every name, events in @lanes {
+      is_moved(
+        (old @lanes)[name],
+        events,
+        if _rest.has(name) { 0 } else { shifts.get(name) else 0 },
+      )
+    }
+
+    shift_events(edit @lanes[service], shift)
   }
 
   @shifts = shifts
+}
+
+fn shift_events(edit events: List<Interval>, shift: Shift) {
+  claim is_moved(old events, events, shift)
+
+  for edit event in events { event = event.shifted(shift) }
 }
 
 pub fn Timeline.shift_of(self, service: Text) -> Shift { @shifts.get(service) else 0 }
