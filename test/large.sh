@@ -1,6 +1,6 @@
 #!/bin/sh
 # Draws a busy hour at the greatest width, and checks that the file is a whole PPM image. Then
-# it zooms in on that hour, and on a millisecond of events that last a year.
+# it zooms in on that hour, shifts every clock, and zooms in on a millisecond of year-long events.
 set -eu
 
 # 200,000 events in 50 services. Each is exact or up to a minute wide, and a few fill the hour.
@@ -33,6 +33,17 @@ expect_whole_image
 # Each service has 4,000 events, and its three figures may miss that by 0.01.
 "$PROGRAM" events.csv $window --counts > counts.csv
 [ $(awk -F, '$2 == 4000 && ($5 + $6 + $7 - 4000) ^ 2 < 0.00011' counts.csv | wc -l) -eq 50 ]
+
+# Half of the services are shifted a day, and so off the axis. The rest go back 1.5 seconds.
+shifts=$(awk 'BEGIN {
+  for (i = 0; i < 50; i++) print "--shift service-" i "=" (i % 2 ? 86400 : -1.5)
+}')
+"$PROGRAM" events.csv $shifts --width 20000 --out large.ppm
+expect_whole_image
+
+"$PROGRAM" events.csv $shifts --counts > counts.csv
+[ $(grep -c ',4000,0,0,0.00,0.00,4000.00$' counts.csv) -eq 25 ]
+[ $(awk -F, '$2 == 4000 && ($5 + $6 - 4000) ^ 2 < 0.00011' counts.csv | wc -l) -eq 25 ]
 
 # This would never finish if the parts outside the window were weighed a column at a time.
 awk 'BEGIN {
