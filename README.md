@@ -3,7 +3,7 @@
 Draws log events as a PPM image, with one lane for each service. An event that's only known to lie
 in an interval is a soft smear across it, and an exact event is a crisp tick. Every event carries
 the same billion units of ink, so the vaguer it is, the paler it looks. It can zoom in on a
-window of time, and count what that holds.
+window of time, count what that holds, and correct a service's clock.
 
 ## Running it
 
@@ -11,6 +11,7 @@ window of time, and count what that holds.
     tmp/main examples/incident.csv --out incident.ppm
     tmp/main --lane postgres --width 800 < examples/incident.csv > incident.ppm
     tmp/main examples/incident.csv --from 2027-01-07T14:03:10Z --to 2027-01-07T14:03:20Z --counts
+    tmp/main examples/incident.csv --shift postgres=+2 --out corrected.ppm
 
 The input is one or more CSV files in UTF-8, or standard input. Times are RFC 3339, with any offset
 from UTC, and an exact event has the same time twice. Other columns are ignored, though they have to
@@ -25,15 +26,21 @@ be valid CSV too.
 | `-o`, `--out FILE` | Saves the picture or the counts. Without it, they go to standard output. |
 | `-l`, `--lane SERVICE` | Names a service ahead of the input, to fix the order of the lanes. It can be repeated. |
 | `-w`, `--width PIXELS` | Sets the width of the time axis, from 600 to 20,000. The default is 1,200. |
-| `--from TIME`, `--to TIME` | Choose a window, with both ends included. One that's left out is the earliest, or latest, time of any event. |
+| `--from TIME`, `--to TIME` | Choose a window, with both ends included. One that's left out is the earliest, or latest, time of any event before it's shifted. |
+| `--shift SERVICE=SECONDS` | Adds seconds to both times of each of a service's events, as in `db=+2` or `db=-1.5`. They may have up to nine decimals, and be up to 86400 either way. It can be repeated for other services. |
 | `--counts` | Writes each lane's figures as CSV, in place of the picture. |
 
-The axis covers the window, or else all the events, and is labeled in UTC. The key below it shows
-how many events' worth of ink each color stands for.
+The axis covers the window, or else all the events as they were read, and is labeled in UTC. The key
+below it shows how many events' worth of ink each color stands for.
 
 A window divides each event's ink into the parts before, inside and after it, by the area under the
 event's whole gradient. Only what's inside is drawn. If a lane's events reach outside, the events'
 worth that's before the window is written at its left, and what's after at its right.
+
+The picture and the counts both go by the shifted times. A shifted lane is labeled like `db (+2 s)`
+in the picture, and keeps its name in the counts. A shift never moves the window or the axis's
+times, so ink that it takes past either end is counted as before or after, even with no `--from` or
+`--to`.
 
 `--counts` gives a row for each lane:
 
@@ -45,9 +52,9 @@ worth that's before the window is written at its left, and what's after at its r
 rounded to two decimals, so together they may miss `events` by 0.01.
 
 It exits with 1 if a row is wrong or the input has no events, and with 3 if the output couldn't be
-written. It exits with 2 for a wrong option, a window that ends before it starts, a file that can't
-be read, a picture that would go to a terminal, an `--out` that's a device, or output that would go
-over an input.
+written. It exits with 2 for a wrong option, a window that ends before it starts, a second shift for
+a service or one for a service with no lane, a file that can't be read, a picture that would go to a
+terminal, an `--out` that's a device, or output that would go over an input.
 
 ## What's proved
 
@@ -63,10 +70,20 @@ over an input.
   `--lane` both go through that rule is only tested.
 - A new service's lane goes last, and naming a service again, or adding an event, moves no lane.
 
+**Shifts**
+
+- A shift moves both times of each of its service's events by exactly that much, and moves no other
+  event or lane. Shifts that have been read are refused only if one's service has no lane, and then
+  always.
+- They're applied once, before anything is drawn or counted. The window is chosen before that, and
+  is the one that's drawn and counted, so no shift changes the times that the axis covers.
+
+Reading a shift's name and seconds, and writing them in a label, are only tested.
+
 **The window and the counts**
 
-- An end that's left out cuts off no event, so with no window every event is on the axis. With both
-  ends, the window is the interval of a row that has those times.
+- An end that's left out cuts off no unshifted event, so with no window and no shift every event is
+  on the axis. With both ends, the window is the interval of a row that has those times.
 - Whatever the window, an event's ink before, inside and after it adds up to exactly a billion
   units. No part is negative, or has ink unless the event's interval reaches there. An exact event
   is wholly in one part.
@@ -92,7 +109,8 @@ tested.
   narrow it is, or however little of it is inside.
 
 These hold for any shape of gradient, so they don't say that it's soft. That the events and the
-window which were read are the ones that get inked, drawn and counted is only tested.
+window's ends which were read are the ones that get shifted, inked, drawn and counted is only
+tested.
 
 **Drawing**
 
@@ -119,6 +137,8 @@ amount of ink, or how the strips are joined into a file.
 - The colors: the scale is logarithmic, has no jump, and is never lighter for more ink.
 - The file: its header, and that each lane's pixels are in the right place in it.
 - The title, the names, the figures beside the lanes, the axis's labels and the key's marks.
+- That a picture gives its window and explains its figures when a shift takes an event off the axis,
+  and that one with no shift, or a shift of zero, is unchanged.
 - That the picture isn't sent to a terminal, and that no output is written over an input.
 
 ## What's checked at run time
