@@ -58,12 +58,15 @@ terminal, an `--out` that's a device, or output that would go over an input.
 
 ## What's proved
 
+Most of these rules are about one step. That each step is handed the right things is only tested:
+the whole of each file, each lane's own events, and `--from` and `--to` as they were given.
+
 **Reading**
 
 - Nothing is printed or saved until each input has been read, in order, without a mistake. That
   good input is accepted is only tested.
-- A file is read to its last row, and gives as many events as it has rows. Splitting it into rows,
-  and that each event has its row's service and times, are only tested.
+- Reading goes on to the last row, and gives one event for each row after the header. Splitting a
+  file into rows, and that each event has its row's service and times, are only tested.
 - Once a row's times are read, to the nanosecond, its event is exact only if they're the same, even
   in a leap second. No time outside a leap second is moved.
 - The rule for a service's name drops the spaces around it, and changes nothing else. That rows and
@@ -73,22 +76,26 @@ terminal, an `--out` that's a device, or output that would go over an input.
 **Shifts**
 
 - A shift moves both times of each of its service's events by exactly that much, and moves no other
-  event or lane. Shifts that have been read are refused only if one's service has no lane, and then
-  always.
-- They're applied once, before anything is drawn or counted. The window is chosen before that, and
-  is the one that's drawn and counted, so no shift changes the times that the axis covers.
+  event. The lanes keep their order.
+- A shift for a service with no lane is always refused. Once the shifts have been read, that's the
+  only reason to refuse one.
+- Shifts are applied once, after the window is chosen and before anything is drawn or counted. So no
+  shift changes the times that the axis covers, though the axis may move sideways in the picture.
 
 Reading a shift's name and seconds, and writing them in a label, are only tested.
 
 **The window and the counts**
 
-- An end that's left out cuts off no unshifted event, so with no window and no shift every event is
-  on the axis. With both ends, the window is the interval of a row that has those times.
+- With both `--from` and `--to`, the window is the interval of a row that has those times. An end
+  that's left out cuts off no event, unless the event is shifted. So with neither option and no
+  shift, every event is in the window. Just where a window begins and ends when either option is
+  left out is only tested.
 - Whatever the window, an event's ink before, inside and after it adds up to exactly a billion
   units. No part is negative, or has ink unless the event's interval reaches there. An exact event
   is wholly in one part.
 - A lane's `before`, `inside` and `after` are the sums of its events' parts. `certain` and
-  `possible` count just the events described above, and `inside` is between the two.
+  `possible` count just the events that are wholly in the window, and those with any time in it.
+  `inside` is between the two.
 - Ink is rounded to the nearest hundredth of an event, and a half goes up.
 
 These go by times as they're drawn, so one in a leap second counts in a neighboring second. That a
@@ -97,20 +104,20 @@ tested.
 
 **Ink**
 
-- The axis covers the window, and the ink in a lane's columns adds up to exactly its `inside` ink.
-- Each column of a lane holds just the sum of the shares that its own service's events have there. A
-  share depends only on its event, the window and the axis, and for an event that's cut, on its
-  place in its lane.
-- An event's shares add up to exactly its inside part, however wide its interval is. None is
-  negative, and it has none in a column unless that holds a time in both its interval and the
-  window.
-- An exact event in the window has all of its ink in the column that holds its time.
-- A tick's ink is a billion units for each of those in its column. A vague event adds none, however
-  narrow it is, or however little of it is inside.
+A column is one pixel of the axis's width, and an event's share is the ink that it puts in one.
 
-These hold for any shape of gradient, so they don't say that it's soft. That the events and the
-window's ends which were read are the ones that get shifted, inked, drawn and counted is only
-tested.
+- The axis covers the window, and the ink in a lane's columns adds up to exactly its `inside` ink.
+  Where the axis runs on past the window it gets no ink, even if an event is shifted there.
+- Each column of a lane holds just the sum of its own service's shares there. A share depends only
+  on its event, the window and the axis. If the window cuts the event, it also depends on the
+  event's place in its lane.
+- An event's shares add up to exactly its inside part, however wide its interval is. None is
+  negative. A column gets none unless it holds a time in both the event's interval and the window.
+- An exact event in the window has all of its ink in the column that holds its time.
+- A tick's ink is a billion units for each exact event that's drawn in its column. A vague event
+  adds none, however narrow it is, or however little of it is inside.
+
+These hold for any shape of gradient, so they don't say that it's soft.
 
 **Drawing**
 
@@ -122,7 +129,7 @@ tested.
   ink.
 
 These stop at each lane's own strip of pixels. They don't say which color the scale gives to an
-amount of ink, or how the strips are joined into a file.
+amount of ink, or how the strips are joined into a file. Very thin ink has a blank lane's color.
 
 ## What's only tested
 
@@ -137,8 +144,8 @@ amount of ink, or how the strips are joined into a file.
 - The colors: the scale is logarithmic, has no jump, and is never lighter for more ink.
 - The file: its header, and that each lane's pixels are in the right place in it.
 - The title, the names, the figures beside the lanes, the axis's labels and the key's marks.
-- That a picture gives its window and explains its figures when a shift takes an event off the axis,
-  and that one with no shift, or a shift of zero, is unchanged.
+- That a picture gives its window and explains its figures when a shift takes an event out of the
+  window, and that one with no shift, or a shift of zero, is unchanged.
 - That the picture isn't sent to a terminal, and that no output is written over an input.
 
 ## What's checked at run time
