@@ -156,6 +156,50 @@ test "the counts are saved as a picture is, and never over an input" with scenar
   })
 }
 
+// Runs a command whose --out is this file, which has to be refused and left as it was.
+fn expect_kept(name: Str, contents: [u8], arguments: Str, input: Str = "") {
+  write_file(name, contents)
+  expect run_command("--out {name} {arguments}", input: input)
+    == refusal(2, "--out is a log, which would be overwritten")
+  expect read_file_bytes(name) == copy contents
+}
+
+test "--out doesn't replace a log that's piped in" with scenarios {
+  log = log_of([
+    "api,2027-01-07T14:03:00Z,2027-01-07T14:03:00Z",
+    "api,2027-01-07T14:03:10Z,2027-01-07T14:03:16Z",
+    "db,2027-01-07T14:03:05Z,2027-01-07T14:03:09Z",
+  ])
+
+  with_tool(() => {
+    expect_kept("log.csv", log, "--counts", input: log)
+    expect run_command("--counts log.csv")
+      == counted(["api,2,2,2,0.00,2.00,0.00", "db,1,1,1,0.00,1.00,0.00"])
+  })
+}
+
+test "--out doesn't replace a log that was meant as an input, even one that's cut" with scenarios {
+  log = "\u{feff}Message,LATEST, Service ,earliest\r\n"
+    + "slow,2027-01-07T14:03:05Z,api,2027-01-07T14:03:00Z\r\n\"cut sho"
+  with_tool(() => {
+    write_file("db.csv", log_of(["db,2027-01-07T14:03:05Z,2027-01-07T14:03:09Z"]))
+    expect_kept("api.csv", log, "db.csv")
+  })
+}
+
+test "--out replaces earlier counts" with scenarios {
+  with_tool(() => {
+    write_file("counts.csv", "{counts_header}db,1,1,1,0.00,1.00,0.00\n")
+    write_file("api.csv", log_of([
+      "api,2027-01-07T14:03:00Z,2027-01-07T14:03:00Z",
+      "api,2027-01-07T14:03:10Z,2027-01-07T14:03:16Z",
+    ]))
+
+    expect run_command("--counts --out counts.csv api.csv") == CommandResult {}
+    expect read_file("counts.csv") == "{counts_header}api,2,2,2,0.00,2.00,0.00\n"
+  })
+}
+
 fn log_of(rows: [Str]) -> Text { header + rows.map(row => "{row}\n").join("") }
 
 fn expect_counts(options: Str, rows: [Str], expected: [Str]) {
