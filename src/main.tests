@@ -1,6 +1,7 @@
 // These tests run the real main on a simulated machine.
+import file_details
 import server/scenarios {
-  CommandResult, read_file, read_file_bytes, run_command, start_command, write_file,
+  CommandResult, main_host, read_file, read_file_bytes, run_command, start_command, write_file,
 }
 
 const header = "service,earliest,latest\n"
@@ -197,6 +198,94 @@ test "--out replaces earlier counts" with scenarios {
 
     expect run_command("--counts --out counts.csv api.csv") == CommandResult {}
     expect read_file("counts.csv") == "{counts_header}api,2,2,2,0.00,2.00,0.00\n"
+  })
+}
+
+// The pieces of a file, which may or may not make a log.
+table Lead        | text: Str {
+  nothing         | ""
+  byte_order_mark | "\u{feff}"
+  blank_lines     | "\r\n\n"
+  marked_blank    | "\u{feff}\n"
+  spaces          | " \n"
+  late_mark       | "\n\u{feff}"
+  title           | "exported on Thursday\n"
+}
+
+table Cell     | text: Str {
+  other        | "note"
+  empty        | ""
+  accented     | "café"
+  three_lines  | "\"a,\r\n\n\"\"b\""
+  repeated     | "Service"
+  stray_quote  | "a\"b"
+  stray_return | "a\rb"
+}
+
+type Cells = List<(u8, Cell)> where it.size <= 2
+data FirstRow { lead: Lead, others: Cells, is_quoted: Bool, lacks_latest: Bool, has_crlf: Bool }
+
+fn FirstRow.text(self) -> Text {
+  var cells: List<Str> = [if @is_quoted { "\"service\"" } else { "SERVICE" }, " earliest"]
+  if not @lacks_latest { cells.push("Latest") }
+  for (place, cell) in @others { cells.insert(Int(place) % (cells.size + 1), cell.text) }
+  "{@lead.text}{cells.join(",")}{if @has_crlf { "\r\n" } else { "\n" }}"
+}
+
+// What counts as a header is found by giving the first row to the command as an input.
+test "--out is refused just if its first row would be an input's header, whatever follows" (
+  first: FirstRow,
+  rest: List<u8>,
+) with scenarios {
+  contents = concat([first.text(), rest])
+  with_tool(() => {
+    write_file("first.csv", first.text())
+    if run_command("--counts first.csv web.csv").exit_code == 0 {
+      expect_kept("out", contents, "--counts web.csv")
+    } else {
+      write_file("out", contents)
+      expect run_command("--out out --counts web.csv") == CommandResult {}
+      expect read_file("out") == "{counts_header}web,1,1,1,0.00,1.00,0.00\n"
+    }
+  })
+}
+
+test "a log at --out is known by a header of any length, even with no line end" with scenarios {
+  log = each(
+    header.trim(),
+    "{"\n".repeat(70_000)}{header}",
+    "{"é".repeat(600_000)},{header}",
+    "\"{"a line\n".repeat(200_000)}\",{header}",
+  )
+
+  with_tool(() => expect_kept("log.csv", log, "web.csv"))
+}
+
+test "a log at --out is refused before any input is read" with scenarios {
+  with_tool(() => {
+    for input in ["bad.csv", "missing.csv"] { expect_kept("log.csv", header, input) }
+
+    // Its standard input is never closed.
+    expect start_command("--out log.csv").wait_for_exit(1m) == 2
+  })
+}
+
+test "--out replaces an empty file, or one that can't be read" with scenarios {
+  (contents, mode) = each(("", 0x180), (header, 0x80))
+  with_tool(() => {
+    expected = picture_from("web.csv")
+    write_file("out.ppm", contents)
+    set_mode("out.ppm", mode)
+    expect run_command("web.csv --out out.ppm") == CommandResult {}
+    expect read_file_bytes("out.ppm") == expected
+  })
+}
+
+fn set_mode(path: Path, mode: Int) {
+  main_host().edit_disk(disk => {
+    with Fs, Disk, FileInfo, FileControl = edit disk {
+      file_details.chmod(path, mode) catch _ { panic("the file is there") }
+    }
   })
 }
 

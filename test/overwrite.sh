@@ -55,4 +55,29 @@ for input in by_name as_second_file by_soft_link by_hard_link redirected redirec
   done
 done
 
+# These don't show the program which file the log is, so --out has to know it by its header.
+piped() { cat log.csv | "$PROGRAM" "$@"; }
+another_log() { "$PROGRAM" original.csv "$@"; }
+
+for input in piped another_log; do
+  for output in saved printed_by_name; do
+    for destination in log.csv soft.csv hard.csv; do
+      cp before.csv log.csv
+      ln -f log.csv hard.csv
+
+      code=0
+      "$output" "$input" "$destination" 2> err || code=$?
+      cmp -s before.csv "$destination" || report "the log was damaged"
+      [ "$code" = 2 ] && grep -q -- "--out is a log" err || report "it wasn't refused"
+    done
+  done
+done
+
+# A named pipe isn't read to see whether it's a log, which would wait forever.
+mkfifo pipe
+timeout 60 cat pipe > picture.ppm &
+timeout 60 "$PROGRAM" original.csv --out pipe
+wait
+cmp expected.ppm picture.ppm
+
 [ "$failures" = 0 ]
