@@ -92,4 +92,6 @@
 - The picture isn't printed to a terminal, though the counts may be. For either, `--out` can't name
   any device but `/dev/null`.
 - Neither is written to a file that's an input, whether the files are named or redirected.
+- The check for a log at `--out` follows links, and `/dev/stdout` if that's redirected to a file. A
+  header with no rows counts as a log.
 - A run that fails leaves the file at `--out` as it was.

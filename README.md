@@ -51,10 +51,17 @@ times, so ink that it takes past either end is counted as before or after, even 
 `possible` those with any time in it. The last three are the lane's ink in events' worth. Each is
 rounded to two decimals, so together they may miss `events` by 0.01.
 
+`--out` won't replace a log. It refuses an ordinary file whose first row is a header that would be
+accepted in an input, whatever its later rows hold. It looks once, before any input is read, and
+that header is all that it goes by. So it does replace a log that has no such header, or has a title
+above it, and a file that can't be read, as it does earlier pictures and counts. It can't save a log
+from the shell's `>` or `>>`.
+
 It exits with 1 if a row is wrong or the input has no events, and with 3 if the output couldn't be
 written. It exits with 2 for a wrong option, a window that ends before it starts, a second shift for
 a service or one for a service with no lane, a file that can't be read, a picture that would go to a
-terminal, an `--out` that's a device, or output that would go over an input.
+terminal, an `--out` that's a device or a log, or output that would go to a file that's being read
+as an input.
 
 ## What's proved
 
@@ -65,6 +72,8 @@ the whole of each file, each lane's own events, and `--from` and `--to` as they 
 
 - Nothing is printed or saved until each input has been read, in order, without a mistake. That
   good input is accepted is only tested.
+- No input is read, and nothing is saved, until the file at `--out` has passed the check for a log.
+  Telling a log from another file is only tested.
 - Reading goes on to the last row, and gives one event for each row after the header. Splitting a
   file into rows, and that each event has its row's service and times, are only tested.
 - Once a row's times are read, to the nanosecond, its event is exact only if they're the same, even

@@ -1,5 +1,7 @@
 // Reads events from CSV, which has the columns service, earliest and latest, and maybe others.
 import csv
+import streams
+import system
 import unicode
 import ./timeline { Timeline }
 import ./times { Interval, Stamp }
@@ -71,7 +73,7 @@ fn read_rows(edit timeline: Timeline, text: Str) {
   // A `named_reader` would refuse a header that repeats any name, even one that isn't used.
   var rows = csv.reader(text, ',')
   if not rows.next() { panic("text that isn't blank has a row") }
-  header = Header.of(rows)
+  header = Header.of(rows.row, rows.line)
 
   while rows.next() {
     if rows.row.size != header.size { fail mistake(rows, :bad_csv(:wrong_cell_count)) }
@@ -83,16 +85,37 @@ fn read_rows(edit timeline: Timeline, text: Str) {
   }
 }
 
+// Whether a file's first row is a header that `read_into` would accept. It reads no further, since
+// the rest may be damaged, or be a huge picture.
+pub fn has_header<E>(next_chunk: fn() -> List<u8>? fails E | streams.LineTooLong) -> Bool {
+  var lines = streams.LineReader.new(system.no_limit), rows = csv.line_reader(',')
+  rows.max_row_bytes = system.no_limit
+  while lines.next(next_chunk) {
+    match rows.add_line(lines.line_with_ending()) {
+      :need_input => {}
+      :invalid(_) => return false
+      :row => {
+        _ = Header.of(rows.row, rows.line) catch _ { return false }
+        return true
+      }
+    }
+  }
+
+  false
+}
+
 // How many cells each row has, and the place of each Column among them.
 data Header { size: Int, places: List<Int> }
 
-// Takes the current row as the header.
-fn Header.of(rows: csv.Reader) -> Header {
-  names = rows.row.map(name => name.trim().lower_ascii())
+fn Header.of(row: [Text], line: Int) -> Header {
+  names = row.map(name => name.trim().lower_ascii())
   var places = List<Int>()
   for column in Column.all {
-    place = names.find(column.name) else fail mistake(rows, :missing_column(column))
-    if names[place + 1..].has(column.name) { fail mistake(rows, :bad_csv(:duplicate_column)) }
+    place = names.find(column.name) else fail Mistake { line, problem: :missing_column(column) }
+    if names[place + 1..].has(column.name) {
+      fail Mistake { line, problem: :bad_csv(:duplicate_column) }
+    }
+
     places.push(place)
   }
 

@@ -50,6 +50,36 @@ fn would_overwrite(file: cli.File?, out: cli.File?) -> Bool {
   source.kind is :file and source.is_same_file(destination)
 }
 
+// Whether --out is an ordinary file that can be read, and begins as a log does. A pipe isn't
+// opened, since reading it would wait, or take what's meant for its reader.
+fn is_log(out: cli.File) -> Bool {
+  {
+    destination = io.stat(out.path()) else return false
+    if destination.kind is not :file { return false }
+
+    var file = io.reader(out.path())
+    input.has_header(() => file.next())
+  } catch _ {
+    false
+  }
+}
+
+// The message is more exact if the log is known to be one of the inputs.
+fn failure_for_log(files: [cli.File], out: cli.File) -> Failure {
+  is_input = {
+    if files.is_empty() {
+      would_overwrite(none, out)
+    } else {
+      files.any(file => would_overwrite(file, out))
+    }
+  } catch _ {
+    false
+  }
+
+  problem = if is_input { "one of the inputs" } else { "a log, which would be overwritten" }
+  Failure { exit_code: cannot_start, message: "--out is {problem}" }
+}
+
 // A terminal has many names, and only a standard stream can be asked whether it's one. So any
 // device that's named counts, except /dev/null.
 fn goes_to_terminal(out: cli.File?) -> Bool {
@@ -101,6 +131,13 @@ fn run(options: Options) {
 
   claim before read_events(_, file, _) { file == options.files.get(read_events.calls.size) }
 
+  // No input is read, and so nothing is saved, until --out has been found not to be a log.
+  claim before read_events(_, _, _) {
+    if options.out is some(out) { last is_log(out) returned false }
+  }
+
+  claim before io.save_or_print(path, _) { path == options.out?.path() }
+
   // The window is chosen before any event is shifted, and is the one that's drawn or counted.
   claim before Window.of(_, _, _) { Timeline.shift never called }
   claim before Plot.of(_, used, _) { last Window.of returned chosen and used == chosen }
@@ -144,6 +181,8 @@ fn run(options: Options) {
 
     fail Failure { exit_code: cannot_start, message }
   }
+
+  if options.out is some(out) and is_log(out) { fail failure_for_log(options.files, out) }
 
   var timeline = Timeline.new()
   for lane in options.lanes {
