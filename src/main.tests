@@ -191,11 +191,7 @@ test "--out doesn't replace a log that was meant as an input, even one that's cu
 test "--out replaces earlier counts" with scenarios {
   with_tool(() => {
     write_file("counts.csv", "{counts_header}db,1,1,1,0.00,1.00,0.00\n")
-    write_file("api.csv", log_of([
-      "api,2027-01-07T14:03:00Z,2027-01-07T14:03:00Z",
-      "api,2027-01-07T14:03:10Z,2027-01-07T14:03:16Z",
-    ]))
-
+    write_file("api.csv", log_of(two_api_rows))
     expect run_command("--counts --out counts.csv api.csv") == CommandResult {}
     expect read_file("counts.csv") == "{counts_header}api,2,2,2,0.00,2.00,0.00\n"
   })
@@ -290,6 +286,32 @@ fn set_mode(path: Path, mode: Int) {
 }
 
 fn log_of(rows: [Str]) -> Text { header + rows.map(row => "{row}\n").join("") }
+
+const two_api_rows = [
+  "api,2027-01-07T14:03:00Z,2027-01-07T14:03:00Z",
+  "api,2027-01-07T14:03:10Z,2027-01-07T14:03:16Z",
+]
+
+const no_header = "line 1: there's no header, or any other text"
+
+test "an empty export is refused, even beside a good log" with scenarios {
+  with_tool(() => {
+    write_file("api.csv", log_of(two_api_rows))
+    write_file("db.csv", "")
+    write_file("queue.csv", "\u{feff}\r\n \n")
+    expect run_command("--counts --lane db api.csv db.csv") == refusal(1, "db.csv, {no_header}")
+    expect run_command("--counts queue.csv api.csv") == refusal(1, "queue.csv, {no_header}")
+  })
+}
+
+test "a header with no rows is a quiet service" with scenarios {
+  with_tool(() => {
+    write_file("api.csv", log_of(two_api_rows))
+    write_file("db.csv", "service,earliest,latest")
+    expect run_command("--counts --lane db api.csv db.csv")
+      == counted(["db,0,0,0,0.00,0.00,0.00", "api,2,2,2,0.00,2.00,0.00"])
+  })
+}
 
 fn expect_counts(options: Str, rows: [Str], expected: [Str]) {
   with_tool(() => {
