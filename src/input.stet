@@ -41,10 +41,11 @@ pub fn service_name(text: Str) -> Text? {
 
 // Adds an event for each row, or fails with the first Mistake. An empty file has no events.
 pub fn read_into(edit timeline: Timeline, bytes: [u8]) {
-  claim if succeeds { read_rows never failed }
-  claim if succeeds {
-    read_rows returned _ or (bytes.utf8() is some(text) and text.is_blank())
-  }
+  claim if succeeds { read_rows never failed and read_rows returned _ }
+
+  // No input passes without a header, since a failed export would then look like a quiet service.
+  claim if succeeds { Header.of returned _ }
+  claim if bytes.utf8() is some(text) and text.is_blank() { fails }
 
   text = bytes.utf8() else fail Mistake { line: first_line_not_utf8(bytes), problem: :not_utf8 }
   if text.is_blank() { return }

@@ -304,6 +304,20 @@ test "an empty export is refused, even beside a good log" with scenarios {
   })
 }
 
+test "any input with no header is named, and gives no picture or counts" with scenarios {
+  contents = each("", "\n", " \t\r\n", "\r", "\u{feff}", "\u{feff}\u{a0}\n\u{feff}")
+  output = each("", "--counts", "--out out.ppm")
+  with_tool(() => {
+    write_file("db.csv", contents)
+    for files in ["db.csv", "db.csv web.csv", "web.csv db.csv api.csv"] {
+      expect run_command("{output} {files}") == refusal(1, "db.csv, {no_header}")
+    }
+
+    expect run_command(output, input: contents) == refusal(1, "standard input, {no_header}")
+    expect read_file_bytes("out.ppm") is none
+  })
+}
+
 test "a header with no rows is a quiet service" with scenarios {
   with_tool(() => {
     write_file("api.csv", log_of(two_api_rows))
