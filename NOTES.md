@@ -18,8 +18,8 @@
    that holds its time.
 4. Lanes are in the order in which their services were first named, whatever order the events
    arrive in.
-5. No event is left out, and what isn't drawn is counted. If a row can't be read, I'm told which,
-   and get no picture or counts.
+5. No event is left out, and what isn't drawn is counted. If a row can't be read, or an input has
+   no header, I'm told which, and get no picture or counts.
 6. A vague event looks like a smear, and never like a spike, unless it fits in a pixel or two. It
    never gets a tick, however little of it is inside the window.
 7. The ink that's drawn in a lane is exactly its `inside` ink, before rounding.
@@ -38,8 +38,8 @@
   no warning. But an event that begins in one and ends after it is drawn from the second before, so
   that it keeps its length.
 - A blank `earliest` or `latest` is refused, since it could mean either "exact" or "unknown".
-- Each file needs its own header, whose names may be in any order and case. An empty file has no
-  events. Files are read in the order they're given, and a repeated row is another event.
+- Each file needs its own header, whose names may be in any order and case. Files are read in the
+  order they're given, and a repeated row is another event.
 - A stray quote, an unquoted comma or a byte that isn't UTF-8 is refused with its line, even in a
   column that's ignored.
 - A header can't repeat `service`, `earliest` or `latest`, but may repeat any other name.

@@ -15,7 +15,8 @@ window of time, count what that holds, and correct a service's clock.
 
 The input is one or more CSV files in UTF-8, or standard input. Times are RFC 3339, with any offset
 from UTC, and an exact event has the same time twice. Other columns are ignored, though they have to
-be valid CSV too.
+be valid CSV too. Each input needs a header, so an empty or blank one is refused, as it may be a
+failed export. A header with no rows is fine beside other logs.
 
     service,earliest,latest
     gateway,2027-01-07T14:03:14.25Z,2027-01-07T14:03:14.25Z
@@ -57,11 +58,11 @@ that header is all that it goes by. So it does replace a log that has no such he
 above it, and a file that can't be read, as it does earlier pictures and counts. It can't save a log
 from the shell's `>` or `>>`.
 
-It exits with 1 if a row is wrong or the input has no events, and with 3 if the output couldn't be
-written. It exits with 2 for a wrong option, a window that ends before it starts, a second shift for
-a service or one for a service with no lane, a file that can't be read, a picture that would go to a
-terminal, an `--out` that's a device or a log, or output that would go to a file that's being read
-as an input.
+It exits with 1 if a row is wrong, an input has no header or there are no events at all, and with 3
+if the output couldn't be written. It exits with 2 for a wrong option, a window that ends before it
+starts, a second shift for a service or one for a service with no lane, a file that can't be read, a
+picture that would go to a terminal, an `--out` that's a device or a log, or output that would go to
+a file that's being read as an input.
 
 ## What's proved
 
@@ -74,6 +75,7 @@ the whole of each file, each lane's own events, and `--from` and `--to` as they 
   good input is accepted is only tested.
 - No input is read, and nothing is saved, until the file at `--out` has passed the check for a log.
   Telling a log from another file is only tested.
+- An input is only accepted if a header was read from it, so an empty or blank one never is.
 - Reading goes on to the last row, and gives one event for each row after the header. Splitting a
   file into rows, and that each event has its row's service and times, are only tested.
 - Once a row's times are read, to the nanosecond, its event is exact only if they're the same, even

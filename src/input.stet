@@ -11,6 +11,7 @@ pub data Mistake { line: Int, problem: Problem }
 
 pub type Problem =
   | not_utf8
+  | no_header
   | bad_csv(csv.ErrorKind)
   | missing_column(Column)
   | blank_service
@@ -22,6 +23,7 @@ pub type Column = service | earliest | latest
 pub fn Problem.message(self) -> Text {
   match self {
     :not_utf8 => "the text isn't UTF-8"
+    :no_header => "there's no header, or any other text"
     :bad_csv(kind) => "{kind.message()}"
     :missing_column(column) => "the header has no column named {column.name}"
     :blank_service => "the service has no name"
@@ -39,7 +41,7 @@ pub fn service_name(text: Str) -> Text? {
   if name.is_empty() { none } else { name }
 }
 
-// Adds an event for each row, or fails with the first Mistake. An empty file has no events.
+// Adds an event for each row, or fails with the first Mistake.
 pub fn read_into(edit timeline: Timeline, bytes: [u8]) {
   claim if succeeds { read_rows never failed and read_rows returned _ }
 
@@ -48,7 +50,7 @@ pub fn read_into(edit timeline: Timeline, bytes: [u8]) {
   claim if bytes.utf8() is some(text) and text.is_blank() { fails }
 
   text = bytes.utf8() else fail Mistake { line: first_line_not_utf8(bytes), problem: :not_utf8 }
-  if text.is_blank() { return }
+  if text.is_blank() { fail Mistake { line: 1, problem: :no_header } }
 
   read_rows(edit timeline, text) catch csv.ParseError(e) {
     fail Mistake { line: e.line, problem: :bad_csv(e.kind) }

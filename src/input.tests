@@ -34,7 +34,8 @@ test "names that differ by more than the spaces around them are different servic
   for _, events in timeline.lanes { expect events == [seconds(1, 2), seconds(2, 2)] }
 }
 
-expect read(each("", "\n", header)).lanes.is_empty()
+expect read(header).lanes.is_empty()
+expect read(each("", "\n")) fails Mistake { line: 1, problem: :no_header }
 
 test "each mistake is reported with its line" {
   good = "{header}web,{one},{two}\n"

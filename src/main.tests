@@ -149,7 +149,8 @@ test "the counts are saved as a picture is, and never over an input" with scenar
   with_tool(() => {
     expect run_command("--counts web.csv -o out.csv") == CommandResult {}
     expect run_command("--counts bad.csv -o out.csv").exit_code == 1
-    expect run_command("--counts -l web -o out.csv") == refusal(1, "there are no events to draw")
+    expect run_command("--counts -l web -o out.csv", input: header)
+      == refusal(1, "there are no events to draw")
     expect read_file("out.csv") == "{counts_header}web,1,1,1,0.00,1.00,0.00\n"
 
     expect run_command("--counts web.csv -o web.csv") == refusal(2, "--out is one of the inputs")

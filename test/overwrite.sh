@@ -9,12 +9,13 @@ api,2027-01-07T14:00:00Z,2027-01-07T14:00:09Z
 END
 "$PROGRAM" original.csv > expected.ppm
 
-touch log.csv empty.csv
+touch log.csv
+head -n 1 original.csv > quiet.csv
 ln -s log.csv soft.csv
 
 # Each of these gives the program log.csv, and passes on its own arguments.
 by_name() { "$PROGRAM" log.csv "$@"; }
-as_second_file() { "$PROGRAM" empty.csv log.csv "$@"; }
+as_second_file() { "$PROGRAM" quiet.csv log.csv "$@"; }
 by_soft_link() { "$PROGRAM" soft.csv "$@"; }
 by_hard_link() { "$PROGRAM" hard.csv "$@"; }
 redirected() { "$PROGRAM" "$@" < log.csv; }
