@@ -22,4 +22,16 @@ expect_refusal() {
   fi
 }
 
-expect_refusal events.csv --out block
+mknod character c 0 0
+echo 'not a log' > bad.csv
+
+# It's a wrong option, so it's refused ahead of any mistake in the input.
+for device in /dev/zero character block; do
+  ln -sf "$device" link
+  for name in "$device" link; do
+    for input in events.csv bad.csv; do
+      expect_refusal "$input" --out "$name"
+      expect_refusal "$input" --counts --out "$name"
+    done
+  done
+done
