@@ -157,7 +157,8 @@ amount of ink, or how the strips are joined into a file. Very thin ink has a bla
 - The title, the names, the figures beside the lanes, the axis's labels and the key's marks.
 - That a picture gives its window and explains its figures when a shift takes an event out of the
   window, and that one with no shift, or a shift of zero, is unchanged.
-- That the picture isn't sent to a terminal, and that no output is written over an input.
+- That the picture isn't sent to a terminal, that `--out` can't be a device, and that no output is
+  written over an input.
 
 ## What's checked at run time
 

@@ -80,12 +80,13 @@ fn failure_for_log(files: [cli.File], out: cli.File) -> Failure {
   Failure { exit_code: cannot_start, message: "--out is {problem}" }
 }
 
-// A terminal has many names, and only a standard stream can be asked whether it's one. So any
-// device that's named counts, except /dev/null.
-fn goes_to_terminal(out: cli.File?) -> Bool {
+// Whether the output would be printed on a terminal, or --out names any device but /dev/null. That
+// covers a terminal's many names, since only a standard stream can be asked whether it's one.
+fn goes_to_device(out: cli.File?) -> Bool {
   named = out else return Terminal.is_terminal(:output)
   destination = io.stat(named.path()) else return false
-  destination.kind is :char_device and not io.is_same_file(named.path(), "/dev/null")
+  is_device = destination.kind is :char_device | :block_device
+  is_device and not io.is_same_file(named.path(), "/dev/null")
 }
 
 // Reads standard input if there's no file.
@@ -168,7 +169,7 @@ fn run(options: Options) {
 
   // The counts may be printed on a terminal, but --out keeps a picture's rules.
   prints_text = options.counts and options.out is none
-  is_refused = (not prints_text and goes_to_terminal(options.out)) catch e {
+  is_refused = (not prints_text and goes_to_device(options.out)) catch e {
     fail Failure { exit_code: cannot_start, message: "{e}" }
   }
 
