@@ -403,6 +403,13 @@ test "a year-long event is counted in a millisecond's window" with scenarios {
   ])
 }
 
+test "long events are possible in a window that has little of their ink" with scenarios {
+  var rows = List<Str>()
+  rows.grow_by(5, "cron,2027-01-07T14:00:00Z,2027-01-07T15:00:00Z")
+  options = "--from 2027-01-07T14:30:00Z --to 2027-01-07T14:30:05Z"
+  expect_counts(options, rows, ["cron,5,0,5,2.50,0.01,2.49"])
+}
+
 test "a window may be one instant, and hold no events" with scenarios {
   rows = [
     "late,2027-01-07T14:04:00Z,2027-01-07T14:04:05Z",

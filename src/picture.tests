@@ -362,3 +362,20 @@ test "a shift that only reaches an end of the axis moves its tick, and adds no w
   expect Image.of(plot).shows(Layout.of(plot).left, margin, "2 events, with times in UTC")
   expect Image.of(plot).height == Image.of(shifted(0)).height
 }
+
+// Whether a pixel is darker than a blank lane by at least 12 in red, green or blue.
+fn stands_out(pixel: Pixel) -> Bool {
+  [0, 1, 2].any(channel => Int(palette.blank_lane[channel]) - pixel[channel] >= 12)
+}
+
+test "a lane isn't blank in a short window that its long events may be in" {
+  hour = Interval { earliest: 0, latest: 3600 * times.second }
+  window = Interval { earliest: 1800 * times.second, latest: 1805 * times.second }
+  var events = List<(Str, Interval)>()
+  events.grow_by(5, ("cron", hour))
+  plot = zoomed(events, window)
+  (image, left) = (Image.of(plot), Layout.of(plot).left)
+  for column in 12..588 {
+    expect stands_out(image.pixel(left + column, top_of(0) + band_top))
+  }
+}
