@@ -379,3 +379,54 @@ test "a lane isn't blank in a short window that its long events may be in" {
     expect stands_out(image.pixel(left + column, top_of(0) + band_top))
   }
 }
+
+// A time near 1970 at any scale, so that an event may dwarf a window, or just touch it.
+type Digit = Int where -9 <= it <= 9
+type Power = Int where 0 <= it <= 6
+data Point { digit: Digit, power: Power }
+data Stretch { a: Point, b: Point }
+
+fn Point.time(self) -> Int { @digit * 100.pow(@power) }
+
+fn Stretch.interval(self) -> Interval {
+  Interval { earliest: min(@a.time(), @b.time()), latest: max(@a.time(), @b.time()) }
+}
+
+type Rows = List<(Service, Stretch)> where 1 <= it.size <= 5
+
+// Every service has a lane, and with no span the window is that of the events.
+fn plot_shifted(rows: Rows, span: Stretch?, shifts: [Shift; 3]) -> Plot {
+  var timeline = Timeline.new()
+  for service in Service.all { timeline.name_service(service.name) }
+  for (service, event) in rows { timeline.add(service.name, event.interval()) }
+  window = if span is some(chosen) {
+    Window { span: chosen.interval(), is_chosen: true }
+  } else {
+    Window.of(timeline, none, none)
+  }
+
+  timeline.shift(Map.of(Service.all, service => ("{service.name}", shifts[Int(service)])))
+  Plot.of(timeline, window, 600)
+}
+
+test "a band is blank just where nothing can have happened, and elsewhere clearly isn't" (
+  rows: Rows,
+  span: Stretch?,
+  shift: Point,
+) {
+  shifts: [Shift; 3] = [0, shift.time(), 0]
+  plot = plot_shifted(rows, span, shifts)
+  (image, left, window) = (Image.of(plot), Layout.of(plot).left, plot.window.span)
+  for lane, service in Service.all {
+    events = rows.filter(row => row.0 == service).map(row => row.1.interval())
+    for column in 0..600 {
+      first = max(plot.axis.start_of(column), window.earliest) - shifts[lane]
+      last = min(plot.axis.start_of(column + 1) - 1, window.latest) - shifts[lane]
+      is_possible = events.any(event => max(first, event.earliest) <= min(last, event.latest))
+      for row in [band_top, band_top + band_height - 1] {
+        pixel = image.pixel(left + column, top_of(lane) + row)
+        expect if is_possible { stands_out(pixel) } else { pixel == palette.blank_lane }
+      }
+    }
+  }
+}
