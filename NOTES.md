@@ -26,6 +26,8 @@
 8. A shift moves each of its service's events by exactly that much, to the nanosecond, and moves no
    other event.
 9. No shift changes the times that the axis covers.
+10. A band's pixel is blank just when none of its lane's events can have happened there, within the
+    window. Every other one is darker by at least 12 of 255 in red, green or blue.
 
 ## Other rules
 - A lane is one row of ink that's stretched to the lane's height, so "one pixel" is one column.
@@ -48,7 +50,8 @@
 - A service that's named by `--lane` and has no events gets a blank lane.
 - A character that isn't printable ASCII is drawn as its code, such as `<U+00E9>`. Names are never
   shortened, so the picture widens to fit them.
-- A gradient fades in over the first third of its interval, and out over the last third.
+- A gradient fades in over the first third of its interval, and out over the last third. Its ends
+  have the key's faintest color, which is one small step darker than a blank lane.
 - A tick reaches above and below its lane's band. A vague event never does, even if it fits in one
   pixel. The tick's ends have the color of its exact events alone, and the band that of all the ink.
 - A vague event that fits in one pixel is as dark as a tick, and only shorter.
@@ -69,7 +72,8 @@
   nearest unit, whatever `--width` is. A figure is the sum of those units, rounded to two decimals
   with halves up. So three events that each have 0.408333... print as 1.22.
 - An instant holds none of a vague event's ink. So an event that only touches the window, or a
-  window of one instant, adds to `possible` and not to `inside`.
+  window of one instant, adds to `possible` and not to `inside`. It's drawn as one column of the
+  faintest color.
 - A window's axis is that of a log that spans just the window, and its ends stay blank. Only the ink
   inside is drawn, and only that sets the color scale.
 - A cut smear reaches the window's edge at the strength that it has there. It takes no longer to

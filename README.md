@@ -32,7 +32,9 @@ failed export. A header with no rows is fine beside other logs.
 | `--counts` | Writes each lane's figures as CSV, in place of the picture. |
 
 The axis covers the window, or else all the events as they were read, and is labeled in UTC. The key
-below it shows how many events' worth of ink each color stands for.
+below it shows how many events' worth of ink each color stands for. A lane is blank only where none
+of its events can have happened, within the window. Anywhere else it has at least the key's faintest
+color, even if its ink rounds to nothing.
 
 A window divides each event's ink into the parts before, inside and after it, by the area under the
 event's whole gradient. Only what's inside is drawn. If a lane's events reach outside, the events'
@@ -134,13 +136,15 @@ These hold for any shape of gradient, so they don't say that it's soft.
 
 - Each lane is drawn once, in order. The lanes and the key are all given the same scale, whose peak
   is the fullest column in the picture, or one event if that's more.
-- Each pixel of a lane's band has the scale's color for its column's ink, and no name, figure or
-  guide covers it.
+- A pixel of a lane's band is blank if it holds no time that's both in the window and in one of the
+  lane's events. Every other one has the scale's color for its column's ink, and that's never blank:
+  each color is checked, as it's made, to be darker by at least 12 of 255 in red.
+- No name, figure or guide covers a band.
 - A column reaches past the band only if it has a tick, and there it has the color for the tick's
   ink.
 
 These stop at each lane's own strip of pixels. They don't say which color the scale gives to an
-amount of ink, or how the strips are joined into a file. Very thin ink has a blank lane's color.
+amount of ink, or how the strips are joined into a file.
 
 ## What's only tested
 
@@ -152,7 +156,8 @@ amount of ink, or how the strips are joined into a file. Very thin ink has a bla
 - A cut: it's at the unit nearest to the exact area, and the smear keeps its strength up to the
   window's edge. Many events with a few units inside aren't heaped on one pixel.
 - The counts' CSV: its order, its digits and which names are quoted.
-- The colors: the scale is logarithmic, has no jump, and is never lighter for more ink.
+- The colors: the scale is logarithmic, has no jump, and is never lighter for more ink. None of its
+  colors fails the check against a blank lane's.
 - The file: its header, and that each lane's pixels are in the right place in it.
 - The title, the names, the figures beside the lanes, the axis's labels and the key's marks.
 - That a picture gives its window and explains its figures when a shift takes an event out of the

@@ -186,6 +186,26 @@ pub fn of_events(axis: Axis, window: Interval, events: [Interval]) -> List<Int> 
   columns
 }
 
+// Returns whether any of a lane's events can have happened in each column, within the window. The
+// ink doesn't tell, since a share may round to nothing.
+pub fn possible_columns(axis: Axis, window: Interval, events: [Interval]) -> List<Bool> {
+  require axis.covers(window)
+  claim result.size == axis.width
+  claim every column, is_possible in result {
+    is_possible == any event in events { may_ink(axis, window, event, column) }
+  }
+
+  var columns = List.filled(axis.width, false)
+  for event in events {
+    if not window.meets(event) { continue }
+
+    shown = window.overlap(event)
+    columns[axis.column_of(shown.earliest)..axis.column_of(shown.latest) + 1].fill(true)
+  }
+
+  columns
+}
+
 fn add_event(edit columns: List<Int>, axis: Axis, window: Interval, event: Interval, phase: Phase) {
   require columns.size == axis.width and axis.covers(window)
   claim columns.size == axis.width

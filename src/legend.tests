@@ -41,6 +41,13 @@ fn has_label(canvas: Canvas, x: Int, text: Str) -> Bool {
   true
 }
 
+test "the bar runs from the lanes' color for no ink to that for the most" {
+  scale = Scale.new(1200, 40 * ink.per_event)
+  (canvas, bar_left) = (draw(600, 0, scale), text_width(caption) + gap)
+  expect pixel_at(canvas, bar_left, 0) == copy scale.color(0)[..]
+  expect pixel_at(canvas, bar_left + bar_width - 1, 0) == copy scale.color(scale.peak)[..]
+}
+
 test "each mark that's drawn joins a number of events to their color" {
   scale = Scale.new(1200, 40 * ink.per_event)
   canvas = draw(700, 50, scale)

@@ -6,9 +6,10 @@ import ./ink
 // Red, green and blue, in sRGB.
 pub type Pixel = [u8; 3]
 
-// From no ink to the most. Each color is darker than the one before, even in gray.
+// From ink that rounds to nothing, to the most. Each color is darker than the one before, even in
+// gray.
 const ramp = [
-  srgb(0xf4f2ec),
+  srgb(0xe8eee9),
   srgb(0xb4dcdc),
   srgb(0x5eb3cd),
   srgb(0x2f7cb8),
@@ -19,7 +20,12 @@ const ramp = [
 pub const page: Pixel = [255, 255, 255]
 pub const text: Pixel = [52, 56, 68]
 pub const guide: Pixel = [176, 178, 186]
-pub const blank_lane = to_pixel(ramp[0])
+
+// A band has this color only where nothing can have happened, so it isn't on the scale.
+pub const blank_lane: Pixel = [244, 242, 236]
+
+// A color of the scale. It's darker than a blank lane by enough to be seen.
+pub type Shade = Pixel where Int(blank_lane[0]) - it[0] >= 12
 
 // A logarithmic scale, since a tick may be thousands of times as dense as the smear beside it.
 // It's about linear below `faint` units of ink, and is darkest at `peak`.
@@ -34,7 +40,7 @@ pub fn Scale.new(width: Width, fullest_column: Int) -> Scale {
   Scale { faint: ink.per_event / width, peak: max(fullest_column, ink.per_event) }
 }
 
-pub fn Scale.color(self, units: Int) -> Pixel {
+pub fn Scale.color(self, units: Int) -> Shade {
   require 0 <= units <= @peak
 
   shade(@darkness(units))
@@ -46,7 +52,7 @@ pub fn Scale.darkness(self, units: Int) -> F32 {
 }
 
 // Returns the color for a darkness from 0 to 1.
-pub fn shade(darkness: F32) -> Pixel {
+pub fn shade(darkness: F32) -> Shade {
   position = darkness * F32(ramp.size - 1)
   below = position.to_int_clamped(0, ramp.size - 2)
   to_pixel(ramp[below].mix(ramp[below + 1], position - F32(below)))

@@ -1,8 +1,10 @@
 fn brightness(pixel: Pixel) -> Int { Int(pixel[0]) + pixel[1] + pixel[2] }
 
-test "the scale runs from a blank lane to the darkest color" (width: Width, fullest: Size) {
+expect blank_lane == [0xf4, 0xf2, 0xec]
+
+test "the scale runs from a faint tint to the darkest color" (width: Width, fullest: Size) {
   scale = Scale.new(width, fullest)
-  expect scale.color(0) == [0xf4, 0xf2, 0xec]
+  expect scale.color(0) == [0xe8, 0xee, 0xe9]
   expect scale.color(scale.peak) == [0x15, 0x0f, 0x3c]
 }
 
@@ -13,7 +15,15 @@ test "more ink is never lighter" (width: Width, a: Size, b: Size, fullest: Size)
 
 test "the vaguest event still shows beside a million exact ones" (width: Width) {
   scale = Scale.new(width, 1_000_000 * ink.per_event)
-  expect brightness(scale.color(ink.per_event / width)) <= brightness(blank_lane) - 10
+  expect brightness(scale.color(ink.per_event / width)) <= brightness(scale.color(0)) - 10
+}
+
+test "a few units of ink, or none, are darker than a blank lane" (width: Width, fullest: Size) {
+  scale = Scale.new(width, fullest)
+  for units in [0, 1, 10, 100, 1000] {
+    color = scale.color(units)
+    expect color[0] <= blank_lane[0] - 12 and color[1] < blank_lane[1] and color[2] < blank_lane[2]
+  }
 }
 
 test "a lone vague event stays pale" {

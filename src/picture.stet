@@ -3,7 +3,7 @@ import ./canvas { Canvas, text_height, text_width }
 import ./counts
 import ./legend
 import ./marks { Mark }
-import ./palette { Scale }
+import ./palette { Pixel, Scale }
 import ./plot { Lane, Plot }
 import ./shift
 
@@ -118,13 +118,14 @@ fn draw_title(layout: Layout, plot: Plot) -> Canvas {
   canvas
 }
 
-// Whether a column of pixels shows this ink: all of it in the band, and the exact part in a tick
-// that reaches past the band. The rest of the column is blank, or a guide.
-spec fn shows_ink(canvas: Canvas, x: Int, scale: Scale, units: Int, exact_units: Int) -> Bool {
+// Whether the pixels at `x` show a column's ink: all of it in the band, and the exact part in a
+// tick that reaches past the band. The rest of them are blank, or a guide.
+spec fn shows_ink(canvas: Canvas, x: Int, scale: Scale, lane: Lane, column: Int) -> Bool {
+  (units, exact_units) = (lane.ink[column], lane.exact_ink[column])
   every y in 0..lane_height {
     color = canvas.pixel(x, y)
     if band_top <= y < band_top + band_height {
-      color == scale.color(units)
+      color == if lane.is_possible[column] { scale.color(units) } else { palette.blank_lane }
     } else if band_top - tick_overhang <= y < band_top + band_height + tick_overhang {
       color == if exact_units > 0 { scale.color(exact_units) } else { palette.page }
     } else {
@@ -136,8 +137,16 @@ spec fn shows_ink(canvas: Canvas, x: Int, scale: Scale, units: Int, exact_units:
 fn draw_lane(layout: Layout, scale: Scale, lane: Lane) -> Canvas {
   proved require every units in lane.ink { units <= scale.peak }
   claim result.width == layout.width and result.height == lane_height
-  claim every column, units in lane.ink {
-    shows_ink(result, layout.left + column, scale, units, lane.exact_ink[column])
+  claim every column in 0..lane.ink.size {
+    shows_ink(result, layout.left + column, scale, lane, column)
+  }
+
+  // Nobody can take a place where an event may have happened for a blank one.
+  claim every column, is_possible in lane.is_possible {
+    every y in band_top..band_top + band_height {
+      red = result.pixel(layout.left + column, y)[0]
+      if is_possible { red + 12 <= palette.blank_lane[0] }
+    }
   }
 
   var canvas = Canvas.new(layout.width, lane_height)
@@ -160,7 +169,7 @@ fn draw_lane(layout: Layout, scale: Scale, lane: Lane) -> Canvas {
     invariant is_blank_from(canvas, layout.left + column)
     invariant every done in 0..column {
       0 <= layout.left + done < canvas.width
-        and shows_ink(canvas, layout.left + done, scale, lane.ink[done], lane.exact_ink[done])
+        and shows_ink(canvas, layout.left + done, scale, lane, done)
     }
 
     x = layout.left + column
@@ -169,7 +178,8 @@ fn draw_lane(layout: Layout, scale: Scale, lane: Lane) -> Canvas {
       canvas.fill(x, band_top - tick_overhang, 1, band_height + 2 * tick_overhang, tick_color)
     }
 
-    canvas.fill(x, band_top, 1, band_height, scale.color(units))
+    color: Pixel = if lane.is_possible[column] { scale.color(units) } else { palette.blank_lane }
+    canvas.fill(x, band_top, 1, band_height, color)
   }
 
   canvas.write(layout.left + lane.ink.size + label_gap, text_top, after, palette.text)

@@ -1,5 +1,4 @@
 import ./ink
-import ./palette { Pixel }
 import ./timeline { Timeline }
 import ./times { Interval, Shift }
 import ./window { Window }
@@ -63,10 +62,9 @@ test "only a tick reaches past the band, even in a smear" {
   expect marked_columns(two_lanes(), 1, row, palette.page) == [112]
 }
 
-test "a smear colors most of its interval, and nothing outside it" {
+test "a smear colors all of its interval, and nothing outside it" {
   columns = marked_columns(two_lanes(), 1, band_top, palette.blank_lane)
-  expect columns.all(column => 12 <= column <= 211)
-  expect columns.size >= 190
+  expect columns == List.filled_by(200, index => 12 + index)
 }
 
 // Whether the image has this text, with its top left corner here.
@@ -156,7 +154,13 @@ test "a smear darkens softly toward its middle, and is paler than a tick" {
   tick = brightness(image.pixel(left + 12, top_of(0) + band_top))
   smear =
     List.filled_by(600, column => brightness(image.pixel(left + column, top_of(2) + band_top)))
+
+  // Its only step is at each end, from a blank lane to the scale's faintest color.
+  expect smear[11] == brightness(palette.blank_lane) and smear[588] == smear[11]
+  expect smear[12] == brightness(palette.shade(0)) and smear[587] == smear[12]
   for column in 1..300 {
+    if column == 12 { continue }
+
     expect 0 <= smear[column - 1] - smear[column] <= 3
     expect 0 <= smear[600 - column] - smear[599 - column] <= 3
   }
@@ -191,8 +195,9 @@ test "the file has each column's ink in its color, in its own lane" (events: Eve
   scale = Scale.new(600, fullest)
   for index, lane in plot.lanes {
     for column, units in lane.ink {
+      color: Pixel = if lane.is_possible[column] { scale.color(units) } else { palette.blank_lane }
       for row in [band_top, band_top + band_height - 1] {
-        expect image.pixel(left + column, top_of(index) + row) == scale.color(units)
+        expect image.pixel(left + column, top_of(index) + row) == color
       }
     }
   }
@@ -257,10 +262,17 @@ test "a cut smear is as dark at the window's edges as in its middle, and the end
 }
 
 test "events outside the window aren't drawn, and don't set the scale" {
-  expect marked_columns(cut_lanes(), each(3, 4), band_top, palette.blank_lane) == []
+  expect marked_columns(cut_lanes(), 4, band_top, palette.blank_lane) == []
   (image, left) = (Image.of(cut_lanes()), Layout.of(cut_lanes()).left)
   key = legend.draw(image.width, left, Scale.new(600, 0))
   expect image.bytes[..image.bytes.size - image.width * notes_height * 3].ends_with(key.bytes)
+}
+
+test "an event that only touches the window leaves one faint column, and no tick" {
+  (image, left) = (Image.of(cut_lanes()), Layout.of(cut_lanes()).left)
+  expect marked_columns(cut_lanes(), 3, band_top, palette.blank_lane) == [12]
+  expect image.pixel(left + 12, top_of(3) + band_top) == palette.shade(0)
+  expect marked_columns(cut_lanes(), 3, band_top - 1, palette.page) == []
 }
 
 test "any window fits in the picture" (event: (Text, Interval), span: AsRead) {

@@ -6,16 +6,19 @@ import ./timeline { Timeline }
 import ./times { Interval, Shift }
 import ./window { Window }
 
-// Both lists have the units of ink in each column. `exact_ink` is the part from exact events.
+// Each list has an item for each column. `exact_ink` is the part of `ink` that's from exact events,
+// and `is_possible` says whether any event can have happened there, however little ink it left.
 pub type Lane {
   pub readonly service: Text,
   pub readonly shift: Shift,
   pub readonly counts: Counts,
   pub readonly ink: List<Int>,
   pub readonly exact_ink: List<Int>,
+  pub readonly is_possible: List<Bool>,
 }
-  claim @exact_ink.size == @ink.size
+  claim @exact_ink.size == @ink.size and @is_possible.size == @ink.size
   claim every column, units in @ink { 0 <= @exact_ink[column] <= units }
+  claim every column, units in @ink { units == 0 or @is_possible[column] }
 
   // The ink that's drawn is just what's counted as inside the window.
   claim @ink.sum() == @counts.inside
@@ -32,6 +35,7 @@ pub fn Plot.of(timeline: Timeline, window: Window, width: Width) -> Plot {
       and lane.shift == timeline.shift_of(lane.service)
       and lane.holds(result.axis, window.span, timeline.lanes.value_at(index))
       and lane.has_ticks_of(result.axis, window.span, timeline.lanes.value_at(index))
+      and lane.has_reach_of(result.axis, window.span, timeline.lanes.value_at(index))
   }
 
   axis = Axis.covering(window.span, width)
@@ -62,6 +66,14 @@ spec fn Lane.has_ticks_of(self, axis: Axis, window: Interval, events: [Interval]
   }
 }
 
+// Whether `is_possible` is set in just the columns that hold a time in both the window and an
+// event.
+spec fn Lane.has_reach_of(self, axis: Axis, window: Interval, events: [Interval]) -> Bool {
+  @is_possible.size == axis.width and every column, is_possible in @is_possible {
+    is_possible == any event in events { ink.may_ink(axis, window, event, column) }
+  }
+}
+
 fn Lane.of(
   axis: Axis,
   window: Interval,
@@ -71,7 +83,7 @@ fn Lane.of(
 ) -> Lane {
   proved require axis.covers(window)
   claim result.service == service and result.shift == shift and result.holds(axis, window, events)
-  claim result.has_ticks_of(axis, window, events)
+  claim result.has_ticks_of(axis, window, events) and result.has_reach_of(axis, window, events)
 
   exact_events = events.filter(event => event.is_exact())
   prove every column in 0..axis.width {
@@ -90,6 +102,7 @@ fn Lane.of(
     counts: Counts.of(window, events),
     ink: ink.of_events(axis, window, events),
     exact_ink: ink.of_events(axis, window, exact_events),
+    is_possible: ink.possible_columns(axis, window, events),
   }
 }
 
