@@ -442,3 +442,13 @@ test "a band is blank just where nothing can have happened, and elsewhere clearl
     }
   }
 }
+
+// Where a row of the picture isn't the page's color.
+fn Image.drawn_in(self, y: Int) -> List<Int> {
+  List.filled_by(@width, x => x).filter(x => @pixel(x, y) != palette.page)
+}
+
+test "a shift doesn't move the axis, by its label or by a figure" {
+  (plain, moved) = (Image.of(shifted(0)), Image.of(shifted(each(2, -11) * times.second)))
+  expect moved.drawn_in(top_of(2)) == plain.drawn_in(top_of(2))
+}
