@@ -452,3 +452,34 @@ test "a shift doesn't move the axis, by its label or by a figure" {
   (plain, moved) = (Image.of(shifted(0)), Image.of(shifted(each(2, -11) * times.second)))
   expect moved.drawn_in(top_of(2)) == plain.drawn_in(top_of(2))
 }
+
+// This goes by the pixels alone, and never asks the layout where anything is.
+test "no shifts move a band, the axis or its labels, or change another lane's ticks" (
+  rows: Rows,
+  span: Stretch?,
+  shifts: [Shift; 3],
+) {
+  plain = Image.of(plot_shifted(rows, span, [0, 0, 0]))
+  moved = Image.of(plot_shifted(rows, span, shifts))
+  for lane in 0..3 {
+    for row in [band_top, band_top + band_height - 1] {
+      expect moved.drawn_in(top_of(lane) + row) == plain.drawn_in(top_of(lane) + row)
+      expect moved.drawn_in(top_of(lane) + row).size == 600
+    }
+
+    ticks = top_of(lane) + band_top - 1
+    if shifts[lane] == 0 { expect moved.drawn_in(ticks) == plain.drawn_in(ticks) }
+  }
+
+  for y in top_of(3)..top_of(3) + axis_height { expect moved.drawn_in(y) == plain.drawn_in(y) }
+}
+
+test "the axis stays still as a shift makes a figure longer" {
+  var timeline = Timeline.new()
+  for _ in 0..each(9, 10, 1000) { timeline.add("a-long-name", seconds(10, 10)) }
+  timeline.add("a-long-name", seconds(0, 0))
+  window = Window { span: seconds(5, 15), is_chosen: true }
+  plain = Image.of(Plot.of(timeline, window, 600))
+  timeline.shift(Map.of_pairs([("a-long-name", each(-6, 6) * times.second)]))
+  expect Image.of(Plot.of(timeline, window, 600)).drawn_in(top_of(1)) == plain.drawn_in(top_of(1))
+}
