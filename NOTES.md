@@ -5,9 +5,6 @@
   here it's cut as a window cuts it, even with no `--from` or `--to`. It's counted as `before` or
   `after`, in `--counts` too, and the picture gains the figures and the window's title. That happens
   whenever the log's first event is shifted earlier, or its last one later.
-- **Should the axis also stay on the same pixels from one shift to the next?** Here it only keeps
-  its times and its width. It begins after the widest label and `before` figure, so it can move
-  sideways as those change. A `--lane` with a long name holds it still against the labels.
 
 ## Rules that must always hold
 1. Every event has exactly the same amount of ink, however wide its interval is. Whatever the
@@ -25,7 +22,8 @@
 7. The ink that's drawn in a lane is exactly its `inside` ink, before rounding.
 8. A shift moves each of its service's events by exactly that much, to the nanosecond, and moves no
    other event.
-9. No shift changes the times that the axis covers.
+9. No shift changes the times that the axis covers, or moves the axis or a band in the picture,
+   counting from its top left corner.
 10. A band's pixel is blank just when none of its lane's events can have happened there, within the
     window. Every other one is darker by at least 12 of 255 in red, green or blue.
 
@@ -80,7 +78,10 @@
   draw than one that just fills the window. Which columns get its odd units depends on its place in
   its lane, so that those of many events don't pile up.
 - A lane has a `before` or `after` figure if any of its events reaches that way, even if it's 0.00.
-  The figures are outside the axis, and cover no ink or name.
+  The figures are outside the axis. Names, figures and shifts are whole, and cover neither ink nor
+  each other.
+- Every picture has room between the names and the bands for the longest `before` figure that any
+  shift could give, even if it has no figures. Shifts are in a column past the `after` figures.
 - With neither `--from` nor `--to`, the picture has no figures, and its title gives no window,
   unless a shift takes some of an event outside the window.
 - In `--shift`, the service's name is what comes before the last `=`, and is read as `--lane`'s is.

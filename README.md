@@ -40,10 +40,10 @@ A window divides each event's ink into the parts before, inside and after it, by
 event's whole gradient. Only what's inside is drawn. If a lane's events reach outside, the events'
 worth that's before the window is written at its left, and what's after at its right.
 
-The picture and the counts both go by the shifted times. A shifted lane is labeled like `db (+2 s)`
-in the picture, and keeps its name in the counts. A shift never moves the window or the axis's
-times, so ink that it takes past either end is counted as before or after, even with no `--from` or
-`--to`.
+The picture and the counts both go by the shifted times. A shifted lane has a label like `(+2 s)` at
+its right. A shift never moves the window, so ink that it takes past either end is counted as before
+or after, even with no `--from` or `--to`. Nor does it move the axis or the bands in the picture,
+which only grows at its right and bottom, so you can flip between pictures with different shifts.
 
 `--counts` gives a row for each lane:
 
@@ -93,7 +93,7 @@ the whole of each file, each lane's own events, and `--from` and `--to` as they 
 - A shift for a service with no lane is always refused. Once the shifts have been read, that's the
   only reason to refuse one.
 - Shifts are applied once, after the window is chosen and before anything is drawn or counted. So no
-  shift changes the times that the axis covers, though the axis may move sideways in the picture.
+  shift changes the times that the axis covers.
 
 Reading a shift's name and seconds, and writing them in a label, are only tested.
 
@@ -160,8 +160,10 @@ amount of ink, or how the strips are joined into a file.
   colors fails the check against a blank lane's.
 - The file: its header, and that each lane's pixels are in the right place in it.
 - The title, the names, the figures beside the lanes, the axis's labels and the key's marks.
+- That no shift moves the axis or a band in the picture, and that names, figures and shifts are
+  whole and clear of each other.
 - That a picture gives its window and explains its figures when a shift takes an event out of the
-  window, and that one with no shift, or a shift of zero, is unchanged.
+  window, and that a shift of zero changes nothing.
 - That the picture isn't sent to a terminal, that `--out` can't be a device, and that no output is
   written over an input.
 

@@ -3,6 +3,7 @@ import file_details
 import server/scenarios {
   CommandResult, main_host, read_file, read_file_bytes, run_command, start_command, write_file,
 }
+import ./image { Image }
 
 const header = "service,earliest,latest\n"
 const web_row = "web,2027-01-07T14:00:05Z,2027-01-07T14:00:05Z\n"
@@ -561,11 +562,23 @@ test "a wrong shift is refused, and the message says what's wrong" with scenario
   })
 }
 
+// Expects a picture to be the plain one, but for a label beside each lane that has one.
+fn expect_labeled(file: [u8], plain: [u8], labels: [Text]) {
+  var image = Image.read(file)
+  for lane, label in labels {
+    if not label.is_empty() { image.erase(71 + 60 * lane, label) }
+  }
+
+  expect image.is_widened(Image.read(plain))
+  if labels.all(label => label.is_empty()) { expect file == plain }
+}
+
 test "a shifted picture is that of rewritten rows, and a zero changes nothing" with scenarios {
   log = log_of(["db,2027-01-07T14:00:01Z,2027-01-07T14:00:04.5Z"]) + api_row
-  rewritten = log_of(["db (+2.5 s),2027-01-07T14:00:03.5Z,2027-01-07T14:00:07Z"]) + api_row
+  rewritten = log_of(["db,2027-01-07T14:00:03.5Z,2027-01-07T14:00:07Z"]) + api_row
   with_tool(() => {
-    expect picture_from("--shift db=02.50", input: log) == picture_from("", input: rewritten)
+    plain = picture_from("", input: rewritten)
+    expect_labeled(picture_from("--shift db=02.50", input: log), plain, ["(+2.5 s)", ""])
     expect picture_from("--shift db=-0 --shift api=0.0", input: log) == picture_from("", input: log)
   })
 }
@@ -698,7 +711,7 @@ test "with shifts, the output is that of the moved events in the unshifted windo
   shifts: [ShiftMilliseconds; 3],
 ) with scenarios {
   var csv: Text = header, arguments = "--width 600", ends = List<Int>()
-  var moved = Timeline.new(), labeled = Timeline.new()
+  var moved = Timeline.new(), labels = List<Text>()
   for row in rows {
     (name, shift) = (names[row.name], shifts[row.name])
     (earliest, latest) =
@@ -707,19 +720,21 @@ test "with shifts, the output is that of the moved events in the unshifted windo
     ends.extend([earliest, latest])
 
     seconds = "{if shift < 0 { "" } else { "+" }}{F64(shift) / 1000}"
-    if not moved.lanes.has(name) { arguments.add(" --shift {name}={seconds}") }
-    event = in_minute(earliest + shift, latest + shift)
-    moved.add(name, event)
-    labeled.add(if shift == 0 { name } else { "{name} ({seconds} s)" }, event)
+    if not moved.lanes.has(name) {
+      arguments.add(" --shift {name}={seconds}")
+      labels.push(if shift == 0 { "" } else { "({seconds} s)" })
+    }
+
+    moved.add(name, in_minute(earliest + shift, latest + shift))
   }
 
   span = in_minute(ends.min() else panic("there are rows"), ends.max() else panic("there are rows"))
   is_cut = not span.contains(moved.extent() else panic("there are rows"))
   var expected = List<u8>()
-  plot = Plot.of(labeled, Window { span, is_chosen: is_cut }, 600)
+  plot = Plot.of(moved, Window { span, is_chosen: is_cut }, 600)
   picture.write_ppm(plot, bytes => expected.extend(bytes))
   with_tool(() => {
-    expect picture_from(arguments, input: csv) == expected
+    expect_labeled(picture_from(arguments, input: csv), expected, labels)
     expect run_command("{arguments} --counts", input: csv)
       == CommandResult { stdout: counts.to_csv(moved, span) }
   })

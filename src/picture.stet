@@ -1,6 +1,8 @@
 // Draws a plot as a PPM image.
+import ./axis { Axis }
 import ./canvas { Canvas, text_height, text_width }
 import ./counts
+import ./ink
 import ./legend
 import ./marks { Mark }
 import ./palette { Pixel, Scale }
@@ -30,12 +32,13 @@ const notes = [
 const notes_height = notes.size * line_height + margin
 
 // Where the axis is in the picture, how wide the whole picture is, and which times are marked. The
-// `before` figures have a column between the names and the axis, which is `figure_room` wide.
-data Layout { left: Int, width: Int, marks: List<Mark>, figure_room: Size }
+// `before` figures have a column between the names and the axis, which is `figure_room` wide. The
+// shifts begin `shift_gap` past the axis, which leaves room for the `after` figures.
+data Layout { left: Int, width: Int, marks: List<Mark>, figure_room: Size, shift_gap: Size }
 
-// A lane's name says if its service's clock was corrected.
-fn name_of(lane: Lane) -> Text {
-  if lane.shift == 0 { lane.service } else { "{lane.service} ({shift.text(lane.shift)} s)" }
+// This is empty unless the service's clock was corrected.
+fn shift_label(lane: Lane) -> Text {
+  if lane.shift == 0 { "" } else { "({shift.text(lane.shift)} s)" }
 }
 
 // Each of these is empty if no event reaches that side of the window.
@@ -52,27 +55,46 @@ fn room_for(figure: Str) -> Size {
   if figure.is_empty() { 0 } else { text_width(figure) + 2 * label_gap }
 }
 
-fn Layout.of(plot: Plot) -> Layout {
-  var widest_name = 0, figure_room = 0, after = 0
-  for lane in plot.lanes {
-    widest_name = max(widest_name, text_width(name_of(lane)))
-    figure_room = max(figure_room, room_for(before_figure(lane)))
-    after = max(after, room_for(after_figure(lane)))
-  }
+// The room that a `before` figure would need if all of a lane's events were before the window.
+// Every picture keeps it, since a shift could take them there.
+fn room_before(event_counts: [Int]) -> Size {
+  room_for(counts.figure((event_counts.max() else 0) * ink.per_event))
+}
+
+// Where the axis begins. It's given nothing that a shift can change.
+fn left_of(axis: Axis, names: [Text], figure_room: Size) -> Int {
+  var before = (names.map(name => text_width(name)).max() else 0) + label_gap + figure_room
 
   // A time's label is centered on its mark, and so may stick out past either end of the axis.
+  for mark in marks.along(axis) {
+    for line in mark.label { before = max(before, text_width(line) / 2 - mark.column) }
+  }
+
+  margin + before
+}
+
+fn Layout.of(plot: Plot) -> Layout {
+  figure_room = room_before(plot.lanes.map(lane => lane.counts.events))
+  left = left_of(plot.axis, plot.lanes.map(lane => lane.service), figure_room)
+
+  var after = 0, widest_shift = 0
+  for lane in plot.lanes {
+    after = max(after, room_for(after_figure(lane)))
+    widest_shift = max(widest_shift, text_width(shift_label(lane)))
+  }
+
+  shift_gap = max(after, label_gap)
+  if widest_shift > 0 { after = shift_gap + widest_shift }
+
   time_marks = marks.along(plot.axis)
-  var before = widest_name + label_gap + figure_room
   for mark in time_marks {
     for line in mark.label {
-      before = max(before, text_width(line) / 2 - mark.column)
       after = max(after, mark.column + text_width(line) / 2 - plot.axis.width)
     }
   }
 
-  left = margin + before
   width = left + max(plot.axis.width + after, text_width(title(plot))) + margin
-  Layout { left, width, marks: time_marks, figure_room }
+  Layout { left, width, marks: time_marks, figure_room, shift_gap }
 }
 
 // Passes `add` the image a strip at a time, so that it's never all in memory.
@@ -150,7 +172,7 @@ fn draw_lane(layout: Layout, scale: Scale, lane: Lane) -> Canvas {
   }
 
   var canvas = Canvas.new(layout.width, lane_height)
-  (name, before, after) = (name_of(lane), before_figure(lane), after_figure(lane))
+  (name, before, after) = (lane.service, before_figure(lane), after_figure(lane))
   name_left = layout.left - layout.figure_room - label_gap - text_width(name)
   canvas.write(name_left, text_top, name, palette.text)
   canvas.write(layout.left - label_gap - text_width(before), text_top, before, palette.text)
@@ -182,7 +204,9 @@ fn draw_lane(layout: Layout, scale: Scale, lane: Lane) -> Canvas {
     canvas.fill(x, band_top, 1, band_height, color)
   }
 
-  canvas.write(layout.left + lane.ink.size + label_gap, text_top, after, palette.text)
+  right = layout.left + lane.ink.size
+  canvas.write(right + label_gap, text_top, after, palette.text)
+  canvas.write(right + layout.shift_gap, text_top, shift_label(lane), palette.text)
   canvas
 }
 

@@ -1,26 +1,12 @@
-import ./ink
+import ./image { Image }
 import ./timeline { Timeline }
 import ./times { Interval, Shift }
 import ./window { Window }
 
-// A picture that's been read back from its PPM file.
-data Image { width: Int, height: Int, bytes: List<u8> }
-
 fn Image.of(plot: Plot) -> Image {
   var file = List<u8>()
   write_ppm(plot, bytes => file.extend(bytes))
-  [magic, size, depth, ..] = file.split('\n').list() else panic("a header has three lines")
-  [width, height] = size.words().filter_map(word => word.to_int()) else panic("two numbers")
-  expect magic == "P6".bytes and depth == "255".bytes
-
-  bytes = file[magic.size + size.size + depth.size + 3..]
-  expect bytes.size == width * height * 3
-  Image { width, height, bytes }
-}
-
-fn Image.pixel(self, x: Int, y: Int) -> Pixel {
-  at = (y * @width + x) * 3
-  [@bytes[at], @bytes[at + 1], @bytes[at + 2]]
+  Image.read(file)
 }
 
 fn plot_of(events: [(Str, Interval)]) -> Plot {
@@ -67,23 +53,15 @@ test "a smear colors all of its interval, and nothing outside it" {
   expect columns == List.filled_by(200, index => 12 + index)
 }
 
-// Whether the image has this text, with its top left corner here.
-fn Image.shows(self, left: Int, top: Int, text: Str) -> Bool {
-  var wanted = Canvas.new(text_width(text), text_height)
-  wanted.write(0, 0, text, palette.text)
-  var found = List<u8>()
-  for y in top..top + text_height {
-    start = (y * @width + left) * 3
-    found.extend(@bytes[start..start + wanted.width * 3])
-  }
-
-  found == wanted.bytes
+// The names end before the room for the widest figure that any lane could have.
+fn names_end(left: Int, widest_figure: Str) -> Int {
+  left - text_width(widest_figure) - 3 * label_gap
 }
 
 test "each lane has its service's whole name beside it" {
   names = ["web", "a-service-with-a-rather-long-name", "支付"]
   plot = plot_of(names.map(name => (name, Interval { earliest: 0, latest: 9 })))
-  (image, right) = (Image.of(plot), Layout.of(plot).left - label_gap)
+  (image, right) = (Image.of(plot), names_end(Layout.of(plot).left, "1.00"))
   for lane, name in names {
     expect image.shows(right - text_width(name), top_of(lane) + 21, name)
   }
@@ -290,9 +268,23 @@ fn Image.is_blank(self, left: Int, right: Int, top: Int) -> Bool {
   true
 }
 
+// Expects a stretch of a lane to have these texts at these places, whole and apart, and no more.
+fn Image.expect_only(self, left: Int, right: Int, lane: Int, texts: [(Int, Str)]) {
+  var done = left
+  for (x, text) in texts {
+    if text.is_empty() { continue }
+
+    expect done < x and @is_blank(done, x, top_of(lane))
+    expect @shows(x, top_of(lane) + text_top, text)
+    done = x + text_width(text)
+  }
+
+  expect done < right and @is_blank(done, right, top_of(lane))
+}
+
 test "a figure is on each side that a lane reaches, even if it's 0.00, and clear of the name" {
   (image, left) = (Image.of(cut_lanes()), Layout.of(cut_lanes()).left)
-  names_end = left - text_width("1200.00") - 3 * label_gap
+  right = names_end(left, "1200.00")
   expected = [
     ("both", "0.25", "0.25"),
     ("inside", "", ""),
@@ -304,8 +296,8 @@ test "a figure is on each side that a lane reaches, even if it's 0.00, and clear
   for lane, (name, before, after) in expected {
     top = top_of(lane)
     (before_left, after_left) = (left - label_gap - text_width(before), left + 600 + label_gap)
-    expect image.shows(names_end - text_width(name), top + text_top, name)
-    expect image.is_blank(names_end, before_left, top)
+    expect image.shows(right - text_width(name), top + text_top, name)
+    expect image.is_blank(right, before_left, top)
     expect image.shows(before_left, top + text_top, before)
     expect image.shows(after_left, top + text_top, after)
     expect image.is_blank(after_left + text_width(after), image.width, top)
@@ -337,18 +329,18 @@ fn shifted(shift: Shift) -> Plot {
   Plot.of(timeline, window, 600)
 }
 
-test "a shifted lane's name gives its shift, and no other lane's does" {
-  (shift, name) = each(
-    (2 * times.second, "db (+2 s)"),
-    (-1500 * times.millisecond, "db (-1.5 s)"),
-    (1, "db (+0.000000001 s)"),
-    (0, "db"),
+test "a shifted lane has its shift at its right, and no other lane does" {
+  (shift, label) = each(
+    (2 * times.second, "(+2 s)"),
+    (-1500 * times.millisecond, "(-1.5 s)"),
+    (1, "(+0.000000001 s)"),
+    (0, ""),
   )
 
-  (image, right) = (Image.of(shifted(shift)), Layout.of(shifted(shift)).left - label_gap)
-  for lane, expected in ["web", name] {
-    expect image.shows(right - text_width(expected), top_of(lane) + text_top, expected)
-    expect image.is_blank(0, right - text_width(expected), top_of(lane))
+  (image, left) = (Image.of(shifted(shift)), Layout.of(shifted(shift)).left)
+  for lane, (name, expected) in [("web", ""), ("db", label)] {
+    image.expect_only(0, left, lane, [(names_end(left, "1.00") - text_width(name), name)])
+    image.expect_only(left + 600, image.width, lane, [(left + 610, expected)])
   }
 }
 
@@ -407,7 +399,7 @@ fn Stretch.interval(self) -> Interval {
 type Rows = List<(Service, Stretch)> where 1 <= it.size <= 5
 
 // Every service has a lane, and with no span the window is that of the events.
-fn plot_shifted(rows: Rows, span: Stretch?, shifts: [Shift; 3]) -> Plot {
+fn plot_shifted(rows: [(Service, Stretch)], span: Stretch?, shifts: [Shift; 3]) -> Plot {
   var timeline = Timeline.new()
   for service in Service.all { timeline.name_service(service.name) }
   for (service, event) in rows { timeline.add(service.name, event.interval()) }
@@ -482,4 +474,31 @@ test "the axis stays still as a shift makes a figure longer" {
   plain = Image.of(Plot.of(timeline, window, 600))
   timeline.shift(Map.of_pairs([("a-long-name", each(-6, 6) * times.second)]))
   expect Image.of(Plot.of(timeline, window, 600)).drawn_in(top_of(1)) == plain.drawn_in(top_of(1))
+}
+
+test "whatever the shifts, each name, figure and shift is whole, and clear of all else" (
+  rows: Rows,
+  copies: u8,
+  span: Stretch?,
+  shifts: [Shift; 3],
+) {
+  // Some copies of the first row make its lane's figures longer.
+  var all = copy rows[..]
+  all.grow_by(copies, rows[0])
+  plot = plot_shifted(all, span, shifts)
+  (image, layout) = (Image.of(plot), Layout.of(plot))
+  (left, right) = (layout.left, layout.left + 600)
+  for index, lane in plot.lanes {
+    (name, before) = (Service.all[index].name, before_figure(lane))
+    image.expect_only(0, left, index, [
+      (left - layout.figure_room - label_gap - text_width(name), name),
+      (left - label_gap - text_width(before), before),
+    ])
+
+    label = if shifts[index] == 0 { "" } else { "({shift.text(shifts[index])} s)" }
+    image.expect_only(right, image.width, index, [
+      (right + label_gap, after_figure(lane)),
+      (right + layout.shift_gap, label),
+    ])
+  }
 }

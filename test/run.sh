@@ -29,7 +29,7 @@ mv out from_file.ppm
 [ "$(head -n 1 from_file.ppm)" = P6 ]
 
 # This pins a plain picture byte for byte, so that it can't change by accident.
-[ "$(cksum < from_file.ppm)" = "3706063365 1159696" ]
+[ "$(cksum < from_file.ppm)" = "2666182845 1219492" ]
 
 expect_exit 0 "$PROGRAM" < events.csv
 cmp from_file.ppm out
