@@ -94,6 +94,7 @@ the whole of each file, each lane's own events, and `--from` and `--to` as they 
   only reason to refuse one.
 - Shifts are applied once, after the window is chosen and before anything is drawn or counted. So no
   shift changes the times that the axis covers.
+- No shift changes how far from the picture's left edge the axis and the bands begin.
 
 Reading a shift's name and seconds, and writing them in a label, are only tested.
 
@@ -160,8 +161,8 @@ amount of ink, or how the strips are joined into a file.
   colors fails the check against a blank lane's.
 - The file: its header, and that each lane's pixels are in the right place in it.
 - The title, the names, the figures beside the lanes, the axis's labels and the key's marks.
-- That no shift moves the axis or a band in the picture, and that names, figures and shifts are
-  whole and clear of each other.
+- That the axis and the bands are on the same pixels in the file, with any shifts or none, and that
+  names, figures and shifts are whole and clear of each other.
 - That a picture gives its window and explains its figures when a shift takes an event out of the
   window, and that a shift of zero changes nothing.
 - That the picture isn't sent to a terminal, that `--out` can't be a device, and that no output is

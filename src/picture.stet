@@ -1,5 +1,5 @@
 // Draws a plot as a PPM image.
-import ./axis { Axis }
+import ./axis { Axis, Width }
 import ./canvas { Canvas, text_height, text_width }
 import ./counts
 import ./ink
@@ -8,6 +8,8 @@ import ./marks { Mark }
 import ./palette { Pixel, Scale }
 import ./plot { Lane, Plot }
 import ./shift
+import ./timeline { Timeline }
+import ./window { Window }
 
 // Sizes are in pixels. A lane has a band for its ink, and a tick reaches past the band on both
 // sides, so that it stands out even in a dark smear.
@@ -95,6 +97,27 @@ fn Layout.of(plot: Plot) -> Layout {
 
   width = left + max(plot.axis.width + after, text_width(title(plot))) + margin
   Layout { left, width, marks: time_marks, figure_room, shift_gap }
+}
+
+// A shift keeps the window, the lanes and how many events each has. So it can't move the axis or
+// the bands, which all begin at `left`.
+pub proof fn no_shift_moves_the_axis(
+  plain: Timeline,
+  moved: Timeline,
+  window: Window,
+  width: Width,
+) {
+  require moved.lanes.keys() == plain.lanes.keys()
+  require every service, events in moved.lanes { events.size == plain.lanes[service].size }
+
+  claim Layout.of(Plot.of(moved, window, width)).left
+    == Layout.of(Plot.of(plain, window, width)).left
+
+  if Plot.of(plain, window, width) returns before and Plot.of(moved, window, width) returns after {
+    prove after.lanes.map(lane => lane.service) == before.lanes.map(lane => lane.service)
+    prove after.lanes.map(lane => lane.counts.events)
+      == before.lanes.map(lane => lane.counts.events)
+  }
 }
 
 // Passes `add` the image a strip at a time, so that it's never all in memory.

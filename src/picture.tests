@@ -1,7 +1,5 @@
 import ./image { Image }
-import ./timeline { Timeline }
 import ./times { Interval, Shift }
-import ./window { Window }
 
 fn Image.of(plot: Plot) -> Image {
   var file = List<u8>()
