@@ -1,10 +1,7 @@
 # Notes
 
 ## Open questions
-- **What becomes of an event that's shifted past an end of the axis?** The axis can't follow it, so
-  here it's cut as a window cuts it, even with no `--from` or `--to`. It's counted as `before` or
-  `after`, in `--counts` too, and the picture gains the figures and the window's title. That happens
-  whenever the log's first event is shifted earlier, or its last one later.
+None.
 
 ## Rules that must always hold
 1. Every event has exactly the same amount of ink, however wide its interval is. Whatever the
@@ -41,7 +38,8 @@
 - Each file needs its own header, whose names may be in any order and case. Files are read in the
   order they're given, and a repeated row is another event.
 - A stray quote, an unquoted comma or a byte that isn't UTF-8 is refused with its line, even in a
-  column that's ignored.
+  column that's ignored. But two quotes that pair up across rows are valid CSV, and make one cell,
+  so the rows between them aren't events.
 - A header can't repeat `service`, `earliest` or `latest`, but may repeat any other name.
 - Spaces around a service's name are dropped. Names that differ in any other way, even in case, are
   different services.
@@ -84,6 +82,8 @@
   shift could give, even if it has no figures. Shifts are in a column past the `after` figures.
 - With neither `--from` nor `--to`, the picture has no figures, and its title gives no window,
   unless a shift takes some of an event outside the window.
+- A shifted event is cut at the window's end, even with no `--from` or `--to`, and even where the
+  axis runs on a little past it. The rest is counted as `before` or `after`.
 - In `--shift`, the service's name is what comes before the last `=`, and is read as `--lane`'s is.
   The seconds have no spaces or exponent, and a point needs a digit on each side.
 - A shift that can't be read or is too large, or a second one for a service, is refused before any

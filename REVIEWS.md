@@ -91,3 +91,8 @@
 6. **Ctrl-C during a save leaves a hidden file.** With 600 lanes at `--width 20000`, stopping after
    1.5 s left 615 MB in `.o.ppm.….saving~`. The old picture is intact, and the next save to the
    same name clears it. Should an interrupted run clear it too?
+
+## What became of these
+
+Cases 2, 3 and 5 of the first review are fixed, and so are the bug and case 2 of the second. The
+owner has decided that the other cases stay as they are.
