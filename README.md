@@ -57,14 +57,14 @@ rounded to two decimals, so together they may miss `events` by 0.01.
 `--out` won't replace a log. It refuses an ordinary file whose first row is a header that would be
 accepted in an input, whatever its later rows hold. It looks once, before any input is read, and
 that header is all that it goes by. So it does replace a log that has no such header, or has a title
-above it, and a file that can't be read, as it does earlier pictures and counts. It can't save a log
-from the shell's `>` or `>>`.
+above it, and a file that can't be read, as it does earlier pictures and counts. This check doesn't
+cover the shell's `>` or `>>`.
 
 It exits with 1 if a row is wrong, an input has no header or there are no events at all, and with 3
 if the output couldn't be written. It exits with 2 for a wrong option, a window that ends before it
-starts, a second shift for a service or one for a service with no lane, a file that can't be read, a
-picture that would go to a terminal, an `--out` that's a device or a log, or output that would go to
-a file that's being read as an input.
+starts, a second shift for a service or one for a service with no lane, an input that can't be read,
+a picture that would go to a terminal, an `--out` that's a device or a log, or output that would go
+to a file that's being read as an input.
 
 ## What's proved
 
@@ -94,7 +94,8 @@ the whole of each file, each lane's own events, and `--from` and `--to` as they 
   only reason to refuse one.
 - Shifts are applied once, after the window is chosen and before anything is drawn or counted. So no
   shift changes the times that the axis covers.
-- No shift changes how far from the picture's left edge the axis and the bands begin.
+- No shift changes the place that's chosen for the left end of the axis and the bands. That they're
+  drawn there is only tested.
 
 Reading a shift's name and seconds, and writing them in a label, are only tested.
 
