@@ -1,4 +1,28 @@
-const header = "service,events,certain,possible,before,inside,after\n"
+import server/scenarios { run_command, write_file }
+import ./command { counted, counts_header, header, with_tool }
+
+test "--counts gives a row for each lane, and with no window everything is inside" with scenarios {
+  with_tool(() => {
+    write_file(
+      "a.csv",
+      header
+        + "\"web, \"\"eu\"\"\",2027-01-07T14:03:00Z,2027-01-07T14:03:09Z\n"
+        + "café,2027-01-07T14:03:05Z,2027-01-07T14:03:05Z\n",
+    )
+    write_file(
+      "b.csv",
+      header
+        + "db,2027-01-07T14:02:00Z,2027-01-07T14:04:00Z\n"
+        + "café,2027-01-07T14:03:05Z,2027-01-07T14:03:05Z\n",
+    )
+    expect run_command("--counts --lane quiet --lane db a.csv b.csv") == counted([
+      "quiet,0,0,0,0.00,0.00,0.00",
+      "db,1,1,1,0.00,1.00,0.00",
+      "\"web, \"\"eu\"\"\",1,1,1,0.00,1.00,0.00",
+      "café,2,2,2,0.00,2.00,0.00",
+    ])
+  })
+}
 
 expect figure(0) == "0.00"
 expect figure(4_999_999) == "0.00"
@@ -20,26 +44,27 @@ test "a figure that's exactly halfway goes up, even for a short event" {
   // These have 0.425, 0.15 and 0.425 of the event.
   scale = each(1, 50, 1_000_000)
   expect csv_of("web", [milliseconds(0, 20 * scale)], milliseconds(9 * scale, 11 * scale))
-    == "{header}web,1,0,1,0.43,0.15,0.43\n"
+    == "{counts_header}web,1,0,1,0.43,0.15,0.43\n"
 }
 
 test "two half units make a whole one, so a figure that's halfway still goes up" {
   // These have 0.1318359375 and 0.9931640625 after the window.
   events = [milliseconds(3, 7), milliseconds(5, 17)]
-  expect csv_of("web", events, milliseconds(0, 6)) == "{header}web,2,0,2,0.00,0.88,1.13\n"
+  expect csv_of("web", events, milliseconds(0, 6)) == "{counts_header}web,2,0,2,0.00,0.88,1.13\n"
 }
 
 test "ink is summed before it's rounded" {
   // Each event has 0.0015 inside.
   events = List.filled(10, milliseconds(0, 1000))
-  expect csv_of("web", events, milliseconds(500, 501)) == "{header}web,10,0,10,5.00,0.02,4.99\n"
+  expect csv_of("web", events, milliseconds(500, 501))
+    == "{counts_header}web,10,0,10,5.00,0.02,4.99\n"
 }
 
 fn expect_written_plainly(name: Str) {
   is_quoted = name.has(',') or name.has('"') or name.has('\n') or name.has('\r')
   written = if is_quoted { "\"{name.replace("\"", "\"\"")}\"" } else { "{name}" }
   expect csv_of(name, [milliseconds(0, 0)], milliseconds(0, 0))
-    == "{header}{written},1,1,1,0.00,1.00,0.00\n"
+    == "{counts_header}{written},1,1,1,0.00,1.00,0.00\n"
 }
 
 test "a name is quoted only if it holds a comma, a quote or a line break" {

@@ -1,4 +1,8 @@
-const header = "service,earliest,latest\n"
+import server/scenarios { read_file_bytes, run_command, write_file }
+import ./command {
+  api_row, counted, header, log_of, picture_from, refusal, two_api_rows, web_row, with_tool,
+}
+
 const one = "1970-01-01T00:00:01Z"
 const two = "1970-01-01T00:00:02Z"
 
@@ -12,6 +16,8 @@ fn seconds(earliest: u8, latest: u8) -> Interval {
   Interval { earliest: Int(earliest) * times.second, latest: Int(latest) * times.second }
 }
 
+// Rows and names
+
 test "each row is an event, even one that repeats another" {
   timeline = read("{header}web,{two},{two}\napi,{one},{two}\nweb,{two},{two}")
   expect timeline.lanes.keys() == ["web", "api"]
@@ -19,11 +25,12 @@ test "each row is an event, even one that repeats another" {
   expect timeline.lanes["api"] == [seconds(1, 2)]
 }
 
-test "a spreadsheet's export is read by the names of its columns" {
-  timeline =
-    read("\u{feff}Latest, Note, SERVICE, Earliest\r\n\r\n{two} ,\"a,\nb\", web , {one}\r\n")
-  expect timeline.lanes.keys() == ["web"]
-  expect timeline.lanes["web"] == [seconds(1, 2)]
+test "several files are read as one, in the order they're given" with scenarios {
+  with_tool(() => {
+    web_first = picture_from("web.csv api.csv")
+    expect web_first == picture_from("", input: header + web_row + api_row)
+    expect web_first != picture_from("api.csv web.csv")
+  })
 }
 
 test "names that differ by more than the spaces around them are different services" {
@@ -34,8 +41,109 @@ test "names that differ by more than the spaces around them are different servic
   for _, events in timeline.lanes { expect events == [seconds(1, 2), seconds(2, 2)] }
 }
 
+test "--lane names a service by the same rule as a row" with scenarios {
+  with_tool(() => {
+    expect picture_from("--lane ' web ' web.csv") == picture_from("web.csv")
+
+    // Either name adds a blank lane.
+    expect picture_from("--lane Web web.csv").size == picture_from("--lane api web.csv").size
+  })
+}
+
+// Headers and columns
+
+test "a spreadsheet's export is read by the names of its columns" {
+  timeline =
+    read("\u{feff}Latest, Note, SERVICE, Earliest\r\n\r\n{two} ,\"a,\nb\", web , {one}\r\n")
+  expect timeline.lanes.keys() == ["web"]
+  expect timeline.lanes["web"] == [seconds(1, 2)]
+}
+
+test "two other columns may have the same name" {
+  timeline = read("service,earliest,latest,ID,id\nweb,{one},{two},7,8")
+  expect timeline.lanes["web"] == [seconds(1, 2)]
+}
+
+// Another column, and where it goes among those that are there already.
+data OtherColumn { place: u8, name: Text, cell: Text, is_repeated: Bool }
+type OtherColumns = List<OtherColumn> where it.size <= 4
+
+test "other columns change nothing, whatever they're named and wherever they are" (
+  others: OtherColumns,
+) {
+  var names: List<Text> = ["service", "earliest", "latest"], cells: List<Text> = ["web", one, two]
+  for other in others {
+    if Column.from_name(other.name.trim().lower_ascii()) is not none { continue }
+
+    for _ in 0..if other.is_repeated { 2 } else { 1 } {
+      place = Int(other.place) % (names.size + 1)
+      names.insert(place, other.name)
+      cells.insert(place, other.cell)
+    }
+  }
+
+  var file = csv.Writer.for_programs(',')
+  file.write_row(names)
+  file.write_row(cells)
+  timeline = read(file.take_text())
+  expect timeline.lanes.keys() == ["web"] and timeline.lanes["web"] == [seconds(1, 2)]
+}
+
+test "a column that's used can't be repeated" {
+  name = each("service", " Earliest", "LATEST")
+  expect read("\nservice,earliest,latest,{name}\nweb,{one},{two},{two}") fails Mistake {
+    line: 2,
+    problem: :bad_csv(:duplicate_column),
+  }
+}
+
+test "a row needs a cell for each column, even one that's ignored" {
+  extra_cells = each("", ",a,b")
+  expect read("service,earliest,latest,note\nweb,{one},{two}{extra_cells}") fails Mistake {
+    line: 2,
+    problem: :bad_csv(:wrong_cell_count),
+  }
+}
+
 expect read(header).lanes.is_empty()
 expect read(each("", "\n")) fails Mistake { line: 1, problem: :no_header }
+
+test "a header with no rows is a quiet service" with scenarios {
+  with_tool(() => {
+    write_file("api.csv", log_of(two_api_rows))
+    write_file("db.csv", "service,earliest,latest")
+    expect run_command("--counts --lane db api.csv db.csv")
+      == counted(["db,0,0,0,0.00,0.00,0.00", "api,2,2,2,0.00,2.00,0.00"])
+  })
+}
+
+const no_header = "line 1: there's no header, or any other text"
+
+test "an empty export is refused, even beside a good log" with scenarios {
+  with_tool(() => {
+    write_file("api.csv", log_of(two_api_rows))
+    write_file("db.csv", "")
+    write_file("queue.csv", "\u{feff}\r\n \n")
+    expect run_command("--counts --lane db api.csv db.csv") == refusal(1, "db.csv, {no_header}")
+    expect run_command("--counts queue.csv api.csv") == refusal(1, "queue.csv, {no_header}")
+  })
+}
+
+test "any input with no header is named, and gives no picture or counts" with scenarios {
+  contents = each("", "\n", " \t\r\n", "\r", "\u{feff}", "\u{feff}\u{a0}\n\u{feff}")
+  output = each("", "--counts", "--out out.ppm")
+  with_tool(() => {
+    write_file("db.csv", contents)
+    for files in ["db.csv", "db.csv web.csv", "web.csv db.csv api.csv"] {
+      expect run_command("{output} {files}") == refusal(1, "db.csv, {no_header}")
+    }
+
+    expect run_command(output, input: contents) == refusal(1, "standard input, {no_header}")
+    expect read_file_bytes("out.ppm") is none
+  })
+}
+
+// Mistakes
 
 test "each mistake is reported with its line" {
   good = "{header}web,{one},{two}\n"
@@ -59,6 +167,33 @@ test "a damaged row is read or refused, and never skipped" (position: u16, new_b
 
   expect timeline.lanes.values().sum(events => events.size) == 1
 }
+
+test "input that can't be drawn gives a message, and no picture" with scenarios {
+  with_tool(() => {
+    expect run_command("api.csv bad.csv") == refusal(1, "bad.csv, line 3: earliest is after latest")
+    expect run_command("", input: header + "web,now,now")
+      == refusal(1, "standard input, line 2: earliest isn't a time such as 2027-01-07T14:03:20.5Z")
+    expect run_command("", input: header) == refusal(1, "there are no events to draw")
+    expect run_command("web.csv x") == refusal(2, "\"x\": no such file or folder")
+  })
+}
+
+test "a wrong row in any file stops the picture, and the message says what's wrong" with scenarios {
+  (contents, problem) = each(
+    (concat(["service,latest\n"]), "line 1: the header has no column named earliest"),
+    (concat([header, web_row, web_row.trim_prefix("web")]), "line 3: the service has no name"),
+    (concat([header, "\"", web_row, api_row]), "line 2: a quote isn't closed"),
+    (concat([header, [0xff], web_row]), "line 2: the text isn't UTF-8"),
+  )
+
+  files = each("odd.csv web.csv api.csv", "web.csv odd.csv api.csv", "web.csv api.csv odd.csv")
+  with_tool(() => {
+    write_file("odd.csv", contents)
+    expect run_command(files) == refusal(1, "odd.csv, {problem}")
+  })
+}
+
+// Leap seconds
 
 test "a vague event that begins in a leap second is read, and isn't exact" {
   (earliest, latest) = each(("60", "00"), ("60.5", "00.2"))
@@ -123,50 +258,4 @@ test "around a leap second, an event keeps its direction, its length and its oth
   has_whole_leap_second = from < 2000 and to >= 3000
   length = to - from - if has_whole_leap_second { 1000 } else { 0 }
   expect event.latest - event.earliest == length * times.millisecond
-}
-
-test "two other columns may have the same name" {
-  timeline = read("service,earliest,latest,ID,id\nweb,{one},{two},7,8")
-  expect timeline.lanes["web"] == [seconds(1, 2)]
-}
-
-// Another column, and where it goes among those that are there already.
-data OtherColumn { place: u8, name: Text, cell: Text, is_repeated: Bool }
-type OtherColumns = List<OtherColumn> where it.size <= 4
-
-test "other columns change nothing, whatever they're named and wherever they are" (
-  others: OtherColumns,
-) {
-  var names: List<Text> = ["service", "earliest", "latest"], cells: List<Text> = ["web", one, two]
-  for other in others {
-    if Column.from_name(other.name.trim().lower_ascii()) is not none { continue }
-
-    for _ in 0..if other.is_repeated { 2 } else { 1 } {
-      place = Int(other.place) % (names.size + 1)
-      names.insert(place, other.name)
-      cells.insert(place, other.cell)
-    }
-  }
-
-  var file = csv.Writer.for_programs(',')
-  file.write_row(names)
-  file.write_row(cells)
-  timeline = read(file.take_text())
-  expect timeline.lanes.keys() == ["web"] and timeline.lanes["web"] == [seconds(1, 2)]
-}
-
-test "a column that's used can't be repeated" {
-  name = each("service", " Earliest", "LATEST")
-  expect read("\nservice,earliest,latest,{name}\nweb,{one},{two},{two}") fails Mistake {
-    line: 2,
-    problem: :bad_csv(:duplicate_column),
-  }
-}
-
-test "a row needs a cell for each column, even one that's ignored" {
-  extra_cells = each("", ",a,b")
-  expect read("service,earliest,latest,note\nweb,{one},{two}{extra_cells}") fails Mistake {
-    line: 2,
-    problem: :bad_csv(:wrong_cell_count),
-  }
 }

@@ -1,125 +1,15 @@
 // These tests run the real main on a simulated machine.
-import server/scenarios { CommandResult, read_file_bytes, run_command, write_file }
+import server/scenarios { CommandResult, run_command, write_file }
 import ./command {
-  api_row, counted, expect_counts, header, log_of, picture_from, refusal, two_api_rows, web_row,
-  with_tool,
+  api_row, counted, expect_counts, header, log_of, picture_from, refusal, with_tool,
 }
 import ./image { Image }
-
-test "several files are read as one, in the order they're given" with scenarios {
-  with_tool(() => {
-    web_first = picture_from("web.csv api.csv")
-    expect web_first == picture_from("", input: header + web_row + api_row)
-    expect web_first != picture_from("api.csv web.csv")
-  })
-}
-
-test "--lane fixes the order, whatever order the events arrive in" with scenarios {
-  with_tool(() => {
-    web_first = picture_from("web.csv api.csv")
-    expect picture_from("--lane web api.csv web.csv") == web_first
-    expect picture_from("-l web -l api -l web", input: header + api_row + web_row) == web_first
-    expect run_command("--lane ' ' web.csv") == refusal(2, "--lane needs a service's name")
-  })
-}
-
-test "--lane names a service by the same rule as a row" with scenarios {
-  with_tool(() => {
-    expect picture_from("--lane ' web ' web.csv") == picture_from("web.csv")
-
-    // Either name adds a blank lane.
-    expect picture_from("--lane Web web.csv").size == picture_from("--lane api web.csv").size
-  })
-}
-
-test "input that can't be drawn gives a message, and no picture" with scenarios {
-  with_tool(() => {
-    expect run_command("api.csv bad.csv") == refusal(1, "bad.csv, line 3: earliest is after latest")
-    expect run_command("", input: header + "web,now,now")
-      == refusal(1, "standard input, line 2: earliest isn't a time such as 2027-01-07T14:03:20.5Z")
-    expect run_command("", input: header) == refusal(1, "there are no events to draw")
-    expect run_command("web.csv x") == refusal(2, "\"x\": no such file or folder")
-  })
-}
-
-test "a wrong row in any file stops the picture, and the message says what's wrong" with scenarios {
-  (contents, problem) = each(
-    (concat(["service,latest\n"]), "line 1: the header has no column named earliest"),
-    (concat([header, web_row, web_row.trim_prefix("web")]), "line 3: the service has no name"),
-    (concat([header, "\"", web_row, api_row]), "line 2: a quote isn't closed"),
-    (concat([header, [0xff], web_row]), "line 2: the text isn't UTF-8"),
-  )
-
-  files = each("odd.csv web.csv api.csv", "web.csv odd.csv api.csv", "web.csv api.csv odd.csv")
-  with_tool(() => {
-    write_file("odd.csv", contents)
-    expect run_command(files) == refusal(1, "odd.csv, {problem}")
-  })
-}
 
 test "a width that's out of range is refused" with scenarios {
   width = each(599, 20_001)
   with_tool(() => {
     result = run_command("web.csv --width {width}")
     expect result.exit_code == 2 and result.stderr.contains("--width")
-  })
-}
-
-test "--counts gives a row for each lane, and with no window everything is inside" with scenarios {
-  with_tool(() => {
-    write_file(
-      "a.csv",
-      header
-        + "\"web, \"\"eu\"\"\",2027-01-07T14:03:00Z,2027-01-07T14:03:09Z\n"
-        + "café,2027-01-07T14:03:05Z,2027-01-07T14:03:05Z\n",
-    )
-    write_file(
-      "b.csv",
-      header
-        + "db,2027-01-07T14:02:00Z,2027-01-07T14:04:00Z\n"
-        + "café,2027-01-07T14:03:05Z,2027-01-07T14:03:05Z\n",
-    )
-    expect run_command("--counts --lane quiet --lane db a.csv b.csv") == counted([
-      "quiet,0,0,0,0.00,0.00,0.00",
-      "db,1,1,1,0.00,1.00,0.00",
-      "\"web, \"\"eu\"\"\",1,1,1,0.00,1.00,0.00",
-      "café,2,2,2,0.00,2.00,0.00",
-    ])
-  })
-}
-
-const no_header = "line 1: there's no header, or any other text"
-
-test "an empty export is refused, even beside a good log" with scenarios {
-  with_tool(() => {
-    write_file("api.csv", log_of(two_api_rows))
-    write_file("db.csv", "")
-    write_file("queue.csv", "\u{feff}\r\n \n")
-    expect run_command("--counts --lane db api.csv db.csv") == refusal(1, "db.csv, {no_header}")
-    expect run_command("--counts queue.csv api.csv") == refusal(1, "queue.csv, {no_header}")
-  })
-}
-
-test "any input with no header is named, and gives no picture or counts" with scenarios {
-  contents = each("", "\n", " \t\r\n", "\r", "\u{feff}", "\u{feff}\u{a0}\n\u{feff}")
-  output = each("", "--counts", "--out out.ppm")
-  with_tool(() => {
-    write_file("db.csv", contents)
-    for files in ["db.csv", "db.csv web.csv", "web.csv db.csv api.csv"] {
-      expect run_command("{output} {files}") == refusal(1, "db.csv, {no_header}")
-    }
-
-    expect run_command(output, input: contents) == refusal(1, "standard input, {no_header}")
-    expect read_file_bytes("out.ppm") is none
-  })
-}
-
-test "a header with no rows is a quiet service" with scenarios {
-  with_tool(() => {
-    write_file("api.csv", log_of(two_api_rows))
-    write_file("db.csv", "service,earliest,latest")
-    expect run_command("--counts --lane db api.csv db.csv")
-      == counted(["db,0,0,0,0.00,0.00,0.00", "api,2,2,2,0.00,2.00,0.00"])
   })
 }
 

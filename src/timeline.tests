@@ -1,3 +1,5 @@
+import server/scenarios { run_command }
+import ./command { api_row, header, picture_from, refusal, web_row, with_tool }
 import ./times { CalendarTime }
 
 type Service = web | queue | database
@@ -26,6 +28,15 @@ test "lanes are in the order of first mention, and hold their own events" (steps
 
   expect timeline.extent()?.earliest == added.map(pair => pair.1.earliest).min()
   expect timeline.extent()?.latest == added.map(pair => pair.1.latest).max()
+}
+
+test "--lane fixes the order, whatever order the events arrive in" with scenarios {
+  with_tool(() => {
+    web_first = picture_from("web.csv api.csv")
+    expect picture_from("--lane web api.csv web.csv") == web_first
+    expect picture_from("-l web -l api -l web", input: header + api_row + web_row) == web_first
+    expect run_command("--lane ' ' web.csv") == refusal(2, "--lane needs a service's name")
+  })
 }
 
 test "a shift moves its own service's events, even out of the calendar, and no others" (
