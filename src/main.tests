@@ -1,179 +1,12 @@
 // These tests run the real main on a simulated machine.
-import server/scenarios { CommandResult, run_command, write_file }
-import ./command {
-  api_row, counted, expect_counts, header, log_of, picture_from, refusal, with_tool,
-}
-import ./image { Image }
+import server/scenarios { CommandResult, run_command }
+import ./command { expect_labeled, header, picture_from, with_tool }
 
 test "a width that's out of range is refused" with scenarios {
   width = each(599, 20_001)
   with_tool(() => {
     result = run_command("web.csv --width {width}")
     expect result.exit_code == 2 and result.stderr.contains("--width")
-  })
-}
-
-test "the counts go by the shifted times, and the window isn't shifted" with scenarios {
-  rows = [
-    "gateway,2027-01-07T14:03:00Z,2027-01-07T14:03:00Z",
-    "db,2027-01-07T14:03:08Z,2027-01-07T14:03:08Z",
-    "gateway,2027-01-07T14:03:09Z,2027-01-07T14:03:09Z",
-    "db,2027-01-07T14:03:14Z,2027-01-07T14:03:22Z",
-    "db,2027-01-07T14:03:05Z,2027-01-07T14:03:11Z",
-    "gateway,2027-01-07T14:03:59Z,2027-01-07T14:03:59Z",
-  ]
-
-  options = "--shift db=+2 --from 2027-01-07T14:03:10Z --to 2027-01-07T14:03:20Z"
-  expect_counts(options, rows, ["gateway,3,0,0,2.00,0.00,1.00", "db,3,1,3,0.50,2.00,0.50"])
-}
-
-test "each service has its own shift, in every input" with scenarios {
-  first = log_of([
-    "cron,2027-01-07T14:03:00Z,2027-01-07T14:03:59Z",
-    "api,2027-01-07T14:03:12Z,2027-01-07T14:03:21Z",
-    "db,2027-01-07T14:03:21Z,2027-01-07T14:03:21Z",
-  ])
-
-  second = log_of([
-    "api,2027-01-07T14:03:21Z,2027-01-07T14:03:21Z",
-    "db,2027-01-07T14:03:17Z,2027-01-07T14:03:20Z",
-  ])
-
-  ends = "--from 2027-01-07T14:03:10.5Z --to 2027-01-07T14:03:19.25Z"
-  with_tool(() => {
-    write_file("a.csv", first)
-    write_file("b.csv", second)
-    expect run_command("--counts --shift db=0.25 --shift api=-4.5 {ends} a.csv b.csv") == counted([
-      "cron,1,0,1,0.06,0.18,0.76",
-      "api,2,1,2,0.25,1.75,0.00",
-      "db,2,0,1,0.00,0.75,1.25",
-    ])
-  })
-}
-
-test "a nanosecond's shift counts, and --shift names a service as --lane does" with scenarios {
-  rows = [
-    "edge,2027-01-07T14:03:00Z,2027-01-07T14:03:00Z",
-    "zone=eu,2027-01-07T14:03:20Z,2027-01-07T14:03:20Z",
-    "Db,2027-01-07T14:03:10Z,2027-01-07T14:03:10Z",
-    "db,2027-01-07T14:03:10Z,2027-01-07T14:03:10Z",
-    "edge,2027-01-07T14:03:59Z,2027-01-07T14:03:59Z",
-  ]
-
-  shifts = "--shift ' zone=eu =0.000000001' --shift db=-0.000000001 --shift edge=-0"
-  expect_counts("{shifts} --from 2027-01-07T14:03:10Z --to 2027-01-07T14:03:20Z", rows, [
-    "edge,2,0,0,1.00,0.00,1.00",
-    "zone=eu,1,0,0,0.00,0.00,1.00",
-    "Db,1,1,1,0.00,1.00,0.00",
-    "db,1,0,0,1.00,0.00,0.00",
-  ])
-}
-
-test "a blank lane may be shifted, and lanes keep their places" with scenarios {
-  rows = [
-    "gateway,2027-01-07T14:03:00Z,2027-01-07T14:03:00Z",
-    "db,2027-01-07T14:03:12Z,2027-01-07T14:03:18Z",
-    "db,2027-01-07T14:03:30Z,2027-01-07T14:03:30Z",
-    "gateway,2027-01-07T14:03:59Z,2027-01-07T14:03:59Z",
-  ]
-
-  expect_counts("--shift db=-1.5 --shift quiet=86400 --lane quiet", rows, [
-    "quiet,0,0,0,0.00,0.00,0.00",
-    "gateway,2,2,2,0.00,2.00,0.00",
-    "db,2,2,2,0.00,2.00,0.00",
-  ])
-}
-
-const unreadable_shift =
-  "--shift needs SERVICE=SECONDS, such as db=+2 or db=-1.5, with up to 9 decimals"
-
-test "a wrong shift is refused, and the message says what's wrong" with scenarios {
-  (shifts, message) = each(
-    ("--shift postgress=+2", "--shift names postgress, which has no lane"),
-    ("--shift db=1 --shift 'café 1=0'", "--shift names café 1, which has no lane"),
-    ("--shift db=2s", unreadable_shift),
-    ("--shift db bad.csv", unreadable_shift),
-    ("--shift db=-86400.000000001", "--shift can't be more than 86400 seconds either way"),
-    ("--shift db=1 --shift db=1", "--shift is given twice for db"),
-  )
-
-  log = log_of([
-    "gateway,2027-01-07T14:03:00Z,2027-01-07T14:03:00Z",
-    "db,2027-01-07T14:03:12Z,2027-01-07T14:03:18Z",
-    "gateway,2027-01-07T14:03:59Z,2027-01-07T14:03:59Z",
-  ])
-
-  with_tool(() => {
-    expect run_command("{each("--counts", "")} {shifts}", input: log) == refusal(2, message)
-  })
-}
-
-// Expects a picture to be the plain one, but for a label beside each lane that has one.
-fn expect_labeled(file: [u8], plain: [u8], labels: [Text]) {
-  var image = Image.read(file)
-  for lane, label in labels {
-    if not label.is_empty() { image.erase(71 + 60 * lane, label) }
-  }
-
-  expect image.is_widened(Image.read(plain))
-  if labels.all(label => label.is_empty()) { expect file == plain }
-}
-
-test "a shifted picture is that of rewritten rows, and a zero changes nothing" with scenarios {
-  log = log_of(["db,2027-01-07T14:00:01Z,2027-01-07T14:00:04.5Z"]) + api_row
-  rewritten = log_of(["db,2027-01-07T14:00:03.5Z,2027-01-07T14:00:07Z"]) + api_row
-  with_tool(() => {
-    plain = picture_from("", input: rewritten)
-    expect_labeled(picture_from("--shift db=02.50", input: log), plain, ["(+2.5 s)", ""])
-    expect picture_from("--shift db=-0 --shift api=0.0", input: log) == picture_from("", input: log)
-  })
-}
-
-test "a shift doesn't move an end that's left out, so what passes it is counted" with scenarios {
-  // Unshifted, db's event has the first and last times.
-  (options, counts_of_db) = each(
-    ("--shift db=+3", "db,1,0,1,0.00,0.75,0.25"),
-    ("--shift db=-3", "db,1,0,1,0.25,0.75,0.00"),
-    ("--shift db=+3 --from 2027-01-07T14:03:00Z", "db,1,0,1,0.00,0.75,0.25"),
-    ("--shift db=-3 --to 2027-01-07T14:03:09Z", "db,1,0,1,0.25,0.75,0.00"),
-    ("--shift db=86400", "db,1,0,0,0.00,0.00,1.00"),
-  )
-
-  expect_counts(options, ["db,2027-01-07T14:03:00Z,2027-01-07T14:03:09Z"], [counts_of_db])
-}
-
-test "a shift doesn't save a run that would be refused without it" with scenarios {
-  with_tool(() => {
-    expect run_command("web.csv --shift web=10 --from 2027-01-07T14:00:06Z")
-      == refusal(2, "the window ends before it starts")
-    expect run_command("--shift web=1", input: header) == refusal(1, "there are no events to draw")
-  })
-}
-
-test "a time in a leap second is shifted from where it's drawn" with scenarios {
-  // These are drawn at 00:00:00.5, and from 23:59:59.5.
-  rows = [
-    "tick,2016-12-31T23:59:60.5Z,2016-12-31T23:59:60.5Z",
-    "smear,2016-12-31T23:59:60.5Z,2017-01-01T00:00:00.2Z",
-  ]
-
-  ends = "--from 2017-01-01T00:00:01.5Z --to 2017-01-01T00:00:02.2Z"
-  expect_counts("--shift tick=1 --shift smear=2 {ends}", rows, [
-    "tick,1,1,1,0.00,1.00,0.00",
-    "smear,1,1,1,0.00,1.00,0.00",
-  ])
-}
-
-test "an event that's shifted out of the years 0 to 9999 is still counted" with scenarios {
-  rows = [
-    "first,0000-01-01T00:00:00Z,0000-01-03T00:00:00Z",
-    "last,9999-12-31T23:59:59.999999999Z,9999-12-31T23:59:59.999999999Z",
-  ]
-
-  shifts = "--shift first=-86400 --shift last=86400"
-  expect_counts(shifts, rows, ["first,1,0,1,0.50,0.50,0.00", "last,1,0,0,0.00,0.00,1.00"])
-  with_tool(() => {
-    expect picture_from(shifts, input: log_of(rows)).starts_with("P6\n")
   })
 }
 
