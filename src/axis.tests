@@ -1,3 +1,8 @@
+import ./times { stamp }
+
+// Column 3 of this axis holds the times from 30 to 39.
+pub const tens = Axis { start: 0, step: 10, width: 600 }
+
 test "a column holds its first nanosecond, and not the next column's" {
   axis = Axis { start: -20, step: 10, width: 600 }
   expect axis.column_of(-20) == 0
@@ -13,9 +18,8 @@ test "the events stay clear of both edges" (extent: Interval, width: Width) {
 }
 
 test "a minute, or all of history, fills the axis" {
-  earliest =
-    times.parse(each("9999-12-31T23:59:00Z", "0000-01-01T00:00:00Z"))?.time else panic("valid")
-  latest = times.parse("9999-12-31T23:59:59.999999999Z")?.time else panic("valid")
+  earliest = stamp(each("9999-12-31T23:59:00Z", "0000-01-01T00:00:00Z")).time
+  latest = stamp("9999-12-31T23:59:59.999999999Z").time
   axis = Axis.covering(Interval { earliest, latest }, 600)
   expect (axis.column_of(earliest), axis.column_of(latest)) == (12, 587)
 }

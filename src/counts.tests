@@ -1,5 +1,6 @@
 import server/scenarios { run_command, write_file }
 import ./command { counted, counts_header, header, with_tool }
+import ./times { milliseconds }
 
 test "--counts gives a row for each lane, and with no window everything is inside" with scenarios {
   with_tool(() => {
@@ -29,10 +30,6 @@ expect figure(4_999_999) == "0.00"
 expect figure(5_000_000) == "0.01"
 expect figure(125_000_000) == "0.13"
 expect figure(1_234_995_000_000) == "1235.00"
-
-fn milliseconds(earliest: Int, latest: Int) -> Interval {
-  Interval { earliest: earliest * times.millisecond, latest: latest * times.millisecond }
-}
 
 fn csv_of(service: Str, events: [Interval], window: Interval) -> Text {
   var timeline = Timeline.new()

@@ -14,9 +14,29 @@ pub fn Image.read(file: [u8]) -> Image {
   Image { width, height, bytes }
 }
 
+pub fn Image.of_canvas(canvas: Canvas) -> Image {
+  Image { width: canvas.width, height: canvas.height, bytes: canvas.bytes }
+}
+
 pub fn Image.pixel(self, x: Int, y: Int) -> Pixel {
   at = (y * @width + x) * 3
   [@bytes[at], @bytes[at + 1], @bytes[at + 2]]
+}
+
+// Where a row of the picture isn't the page's color.
+pub fn Image.drawn_in(self, y: Int) -> List<Int> {
+  List.filled_by(@width, x => x).filter(x => @pixel(x, y) != palette.page)
+}
+
+// Whether nothing is drawn on the page from `left` and `top` up to `right` and `bottom`.
+pub fn Image.is_bare(self, left: Int, top: Int, right: Int, bottom: Int) -> Bool {
+  for y in top..bottom {
+    for x in left..right {
+      if @pixel(x, y) != palette.page { return false }
+    }
+  }
+
+  true
 }
 
 // The bytes of some pixels in one row.
@@ -28,7 +48,7 @@ fn Image.run(self, left: Int, y: Int, width: Int) -> [u8] {
 fn drawn(text: Str) -> Image {
   var canvas = Canvas.new(text_width(text), text_height)
   canvas.write(0, 0, text, palette.text)
-  Image { width: canvas.width, height: canvas.height, bytes: canvas.bytes }
+  Image.of_canvas(canvas)
 }
 
 fn Image.has_part(self, left: Int, top: Int, part: Image) -> Bool {
@@ -55,13 +75,10 @@ pub fn Image.erase(edit self, top: Int, text: Str) {
   }
 }
 
-// Whether this is the other image, with at most some blank page added at its right.
+// Whether this is the other image, with at most some bare page added at its right.
 pub fn Image.is_widened(self, other: Image) -> Bool {
-  if @height != other.height or @width < other.width { return false }
-
-  for y in 0..@height {
-    if not @run(other.width, y, @width - other.width).all(byte => byte == 255) { return false }
-  }
-
-  @has_part(0, 0, other)
+  @height == other.height
+    and @width >= other.width
+    and @has_part(0, 0, other)
+    and @is_bare(other.width, 0, @width, @height)
 }

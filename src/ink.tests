@@ -1,8 +1,5 @@
-import ./axis { Width }
-import ./times { Time }
-
-// Column 3 of this axis holds the times from 30 to 39.
-const tens = Axis { start: 0, step: 10, width: 600 }
+import ./axis { Width, tens }
+import ./times { Time, nanoseconds }
 
 // The ink of some events, in a window that holds them all.
 fn uncut(axis: Axis, events: [Interval]) -> List<Int> {
@@ -128,7 +125,7 @@ test "a cluster of vague events has no spike at its middle, or where they begin 
 type Events = List<(u8, u8)> where it.size <= 8
 
 test "an event leaves the same ink among any others as it does alone" (ends: Events) {
-  events = ends.map(((a, b)) => Interval { earliest: min(a, b), latest: max(a, b) })
+  events = ends.map(((a, b)) => nanoseconds(a, b))
   alone = events.map(event => uncut(tens, [event]))
   expect uncut(tens, events) == List.filled_by(600, column => alone.sum(ink => ink[column]))
 }
@@ -242,8 +239,8 @@ test "many long events with a few units inside aren't heaped on the last pixel, 
 }
 
 test "among other events, a cut event's ink moves by a unit at most" (ends: Events, a: u8, b: u8) {
-  window = Interval { earliest: min(a, b), latest: max(a, b) }
-  events = ends.map(((from, to)) => Interval { earliest: min(from, to), latest: max(from, to) })
+  window = nanoseconds(a, b)
+  events = ends.map(((from, to)) => nanoseconds(from, to))
   alone = events.map(event => of_events(tens, window, [event]))
   cut = events.count(event => window.meets(event) and not window.contains(event))
   for column, units in of_events(tens, window, events) {

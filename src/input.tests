@@ -2,6 +2,7 @@ import server/scenarios { read_file_bytes, run_command, write_file }
 import ./command {
   api_row, counted, header, log_of, picture_from, refusal, two_api_rows, web_row, with_tool,
 }
+import ./times { seconds }
 
 const one = "1970-01-01T00:00:01Z"
 const two = "1970-01-01T00:00:02Z"
@@ -10,10 +11,6 @@ fn read(bytes: [u8]) -> Timeline {
   var timeline = Timeline.new()
   read_into(edit timeline, bytes)
   timeline
-}
-
-fn seconds(earliest: u8, latest: u8) -> Interval {
-  Interval { earliest: Int(earliest) * times.second, latest: Int(latest) * times.second }
 }
 
 // Rows and names

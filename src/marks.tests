@@ -1,12 +1,8 @@
 import ./axis { Width }
-import ./times { Interval }
+import ./times { Interval, stamp }
 
 fn labels(earliest: Str, latest: Str) -> List<Text> {
-  extent = Interval {
-    earliest: times.parse(earliest)?.time else panic("valid"),
-    latest: times.parse(latest)?.time else panic("valid"),
-  }
-
+  extent = Interval { earliest: stamp(earliest).time, latest: stamp(latest).time }
   along(Axis.covering(extent, 600)).map(mark => mark.label.join(" "))
 }
 

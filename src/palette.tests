@@ -1,4 +1,4 @@
-fn brightness(pixel: Pixel) -> Int { Int(pixel[0]) + pixel[1] + pixel[2] }
+pub fn brightness(pixel: Pixel) -> Int { Int(pixel[0]) + pixel[1] + pixel[2] }
 
 expect blank_lane == [0xf4, 0xf2, 0xec]
 

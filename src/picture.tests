@@ -1,5 +1,7 @@
 import ./image { Image }
-import ./times { Interval, Shift }
+import ./palette { brightness }
+import ./timeline { Service }
+import ./times { Interval, Shift, nanoseconds, seconds }
 
 fn Image.of(plot: Plot) -> Image {
   var file = List<u8>()
@@ -123,8 +125,6 @@ test "the picture ends with the key to its lanes' scale" {
   expect image.bytes.ends_with(key.bytes)
 }
 
-fn brightness(pixel: Pixel) -> Int { Int(pixel[0]) + pixel[1] + pixel[2] }
-
 test "a smear darkens softly toward its middle, and is paler than a tick" {
   (image, left) = (Image.of(uneven_lanes()), Layout.of(uneven_lanes()).left)
   tick = brightness(image.pixel(left + 12, top_of(0) + band_top))
@@ -154,13 +154,10 @@ test "a vague event that fits in one pixel doesn't reach past the band" {
   expect marked_columns(plot, 0, each(band_top - 1, band_top + band_height), palette.page) == []
 }
 
-type Service = web | queue | database
 type Events = List<(Service, u8, u8)> where 1 <= it.size <= 8
 
 fn plot_with(events: Events) -> Plot {
-  plot_of(events.map(((service, a, b)) => {
-    (service.name, Interval { earliest: min(a, b), latest: max(a, b) })
-  }))
+  plot_of(events.map(((service, a, b)) => (service.name, nanoseconds(a, b))))
 }
 
 // The claims stop at each lane's own canvas, so this reads the lanes back from the whole file.
@@ -200,10 +197,6 @@ fn zoomed(events: [(Str, Interval)], span: Interval) -> Plot {
   var timeline = Timeline.new()
   for (service, event) in events { timeline.add(service, event) }
   Plot.of(timeline, Window { span, is_chosen: true }, 600)
-}
-
-fn seconds(earliest: u8, latest: u8) -> Interval {
-  Interval { earliest: Int(earliest) * times.second, latest: Int(latest) * times.second }
 }
 
 // The window is from 10 to 20 seconds.
@@ -256,28 +249,18 @@ test "any window fits in the picture" (event: (Text, Interval), span: AsRead) {
   expect Image.of(plot).width > plot.axis.width
 }
 
-fn Image.is_blank(self, left: Int, right: Int, top: Int) -> Bool {
-  for x in left..right {
-    for y in top..top + lane_height {
-      if @pixel(x, y) != palette.page { return false }
-    }
-  }
-
-  true
-}
-
 // Expects a stretch of a lane to have these texts at these places, whole and apart, and no more.
 fn Image.expect_only(self, left: Int, right: Int, lane: Int, texts: [(Int, Str)]) {
   var done = left
   for (x, text) in texts {
     if text.is_empty() { continue }
 
-    expect done < x and @is_blank(done, x, top_of(lane))
+    expect done < x and @is_bare(done, top_of(lane), x, top_of(lane + 1))
     expect @shows(x, top_of(lane) + text_top, text)
     done = x + text_width(text)
   }
 
-  expect done < right and @is_blank(done, right, top_of(lane))
+  expect done < right and @is_bare(done, top_of(lane), right, top_of(lane + 1))
 }
 
 test "a figure is on each side that a lane reaches, even if it's 0.00, and clear of the name" {
@@ -292,13 +275,13 @@ test "a figure is on each side that a lane reaches, even if it's 0.00, and clear
   ]
 
   for lane, (name, before, after) in expected {
-    top = top_of(lane)
+    (top, bottom) = (top_of(lane), top_of(lane + 1))
     (before_left, after_left) = (left - label_gap - text_width(before), left + 600 + label_gap)
     expect image.shows(right - text_width(name), top + text_top, name)
-    expect image.is_blank(right, before_left, top)
+    expect image.is_bare(right, top, before_left, bottom)
     expect image.shows(before_left, top + text_top, before)
     expect image.shows(after_left, top + text_top, after)
-    expect image.is_blank(after_left + text_width(after), image.width, top)
+    expect image.is_bare(after_left + text_width(after), top, image.width, bottom)
   }
 }
 
@@ -390,9 +373,7 @@ data Stretch { a: Point, b: Point }
 
 fn Point.time(self) -> Int { @digit * 100.pow(@power) }
 
-fn Stretch.interval(self) -> Interval {
-  Interval { earliest: min(@a.time(), @b.time()), latest: max(@a.time(), @b.time()) }
-}
+fn Stretch.interval(self) -> Interval { nanoseconds(@a.time(), @b.time()) }
 
 type Rows = List<(Service, Stretch)> where 1 <= it.size <= 5
 
@@ -431,11 +412,6 @@ test "a band is blank just where nothing can have happened, and elsewhere clearl
       }
     }
   }
-}
-
-// Where a row of the picture isn't the page's color.
-fn Image.drawn_in(self, y: Int) -> List<Int> {
-  List.filled_by(@width, x => x).filter(x => @pixel(x, y) != palette.page)
 }
 
 test "a shift doesn't move the axis, by its label or by a figure" {

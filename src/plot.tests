@@ -1,5 +1,5 @@
-// Column 3 of this axis holds the times from 30 to 39.
-const tens = Axis { start: 0, step: 10, width: 600 }
+import ./axis { tens }
+
 const whole_axis = Interval { earliest: 0, latest: 5999 }
 
 test "a vague event isn't exact, even if it fits in one column" {

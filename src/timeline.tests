@@ -1,7 +1,8 @@
 import server/scenarios { run_command }
 import ./command { api_row, header, picture_from, refusal, web_row, with_tool }
 
-type Service = web | queue | database
+// With only three, generated events often share a lane.
+pub type Service = web | queue | database
 type Step = named(Service) | event(Service, Interval)
 
 test "lanes are in the order of first mention, and hold their own events" (steps: List<Step>) {

@@ -1,7 +1,6 @@
 import server/scenarios { run_command }
 import ./command { counted, expect_counts, header, log_of, refusal, with_tool }
-
-fn stamp(text: Str) -> Stamp { times.parse(text) else panic("valid") }
+import ./times { stamp }
 
 fn at(seconds: u8) -> Stamp { Stamp { time: Int(seconds) * times.second, is_leap: false } }
 
