@@ -1,5 +1,6 @@
 import ./image { Image }
 import ./palette { brightness }
+import ./plot { plot_of }
 import ./timeline { Service }
 import ./times { Interval, Shift, nanoseconds, seconds }
 
@@ -7,16 +8,6 @@ fn Image.of(plot: Plot) -> Image {
   var file = List<u8>()
   write_ppm(plot, bytes => file.extend(bytes))
   Image.read(file)
-}
-
-fn plot_of(events: [(Str, Interval)]) -> Plot {
-  var timeline = Timeline.new()
-  for (service, event) in events { timeline.add(service, event) }
-  whole_plot(timeline)
-}
-
-fn whole_plot(timeline: Timeline) -> Plot {
-  Plot.of(timeline, Window.of(timeline, none, none), 600)
 }
 
 fn top_of(lane: Int) -> Int { title_height + lane * lane_height }
@@ -93,10 +84,7 @@ test "the title counts the events" {
 }
 
 test "a service that's named but has no events gets a blank lane" {
-  var timeline = Timeline.new()
-  timeline.name_service("quiet")
-  timeline.add("web", Interval { earliest: 0, latest: 0 })
-  plot = whole_plot(timeline)
+  plot = plot_of([("web", Interval { earliest: 0, latest: 0 })], lanes: ["quiet"])
   expect marked_columns(plot, 0, band_top, palette.blank_lane) == []
   expect marked_columns(plot, 1, band_top, palette.blank_lane) == [300]
 }
@@ -156,13 +144,13 @@ test "a vague event that fits in one pixel doesn't reach past the band" {
 
 type Events = List<(Service, u8, u8)> where 1 <= it.size <= 8
 
-fn plot_with(events: Events) -> Plot {
-  plot_of(events.map(((service, a, b)) => (service.name, nanoseconds(a, b))))
+fn named(events: Events) -> List<(Str, Interval)> {
+  events.map(((service, a, b)) => (service.name, nanoseconds(a, b)))
 }
 
 // The claims stop at each lane's own canvas, so this reads the lanes back from the whole file.
 test "the file has each column's ink in its color, in its own lane" (events: Events) {
-  plot = plot_with(events)
+  plot = plot_of(named(events))
   (image, left) = (Image.of(plot), Layout.of(plot).left)
   fullest = plot.lanes.flat_map(lane => lane.ink).max() else panic("there are columns")
   scale = Scale.new(600, fullest)
@@ -177,7 +165,7 @@ test "the file has each column's ink in its color, in its own lane" (events: Eve
 }
 
 test "the title counts any events, in any lanes" (events: Events) {
-  plot = plot_with(events)
+  plot = plot_of(named(events))
   title = if events.size == 1 { "1 event, with" } else { "{events.size} events, with" }
   expect Image.of(plot).shows(Layout.of(plot).left, margin, title)
 }
@@ -193,12 +181,6 @@ test "a tick's ends show only the exact events, however dark the smear behind it
   expect brightness(image.pixel(left + 112, top_of(0) + band_top)) < brightness(lone_tick)
 }
 
-fn zoomed(events: [(Str, Interval)], span: Interval) -> Plot {
-  var timeline = Timeline.new()
-  for (service, event) in events { timeline.add(service, event) }
-  Plot.of(timeline, Window { span, is_chosen: true }, 600)
-}
-
 // The window is from 10 to 20 seconds.
 fn cut_lanes() -> Plot {
   var events: List<(Str, Interval)> = [
@@ -209,7 +191,7 @@ fn cut_lanes() -> Plot {
   ]
 
   events.grow_by(1200, ("early", seconds(9, 9)))
-  zoomed(events, seconds(10, 20))
+  plot_of(events, span: seconds(10, 20))
 }
 
 test "a window's title gives its ends, and how many of all the events may be in it" {
@@ -245,7 +227,7 @@ test "an event that only touches the window leaves one faint column, and no tick
 }
 
 test "any window fits in the picture" (event: (Text, Interval), span: AsRead) {
-  plot = zoomed([(event.0, event.1)], span)
+  plot = plot_of([(event.0, event.1)], span: span)
   expect Image.of(plot).width > plot.axis.width
 }
 
@@ -286,9 +268,9 @@ test "a figure is on each side that a lane reaches, even if it's 0.00, and clear
 }
 
 test "a figure fits at the right of an axis that's wider than the title" {
-  var timeline = Timeline.new()
-  for _ in 0..1000 { timeline.add("late", seconds(9, 9)) }
-  plot = Plot.of(timeline, Window { span: seconds(1, 2), is_chosen: true }, 2000)
+  var events = List<(Str, Interval)>()
+  events.grow_by(1000, ("late", seconds(9, 9)))
+  plot = plot_of(events, span: seconds(1, 2), width: 2000)
   left = Layout.of(plot).left + 2000 + label_gap
   expect Image.of(plot).shows(left, top_of(0) + text_top, "1000.00")
 }
@@ -301,14 +283,7 @@ test "a window's picture says what the figures mean" {
 }
 
 // The axis is from 0 to 30 seconds, as web's event is.
-fn shifted(shift: Shift) -> Plot {
-  var timeline = Timeline.new()
-  timeline.add("web", seconds(0, 30))
-  timeline.add("db", seconds(10, 10))
-  window = Window.of(timeline, none, none)
-  timeline.shift(Map.of_pairs([("db", shift)]))
-  Plot.of(timeline, window, 600)
-}
+const web_and_db: List<(Str, Interval)> = [("web", seconds(0, 30)), ("db", seconds(10, 10))]
 
 test "a shifted lane has its shift at its right, and no other lane does" {
   (shift, label) = each(
@@ -318,7 +293,8 @@ test "a shifted lane has its shift at its right, and no other lane does" {
     (0, ""),
   )
 
-  (image, left) = (Image.of(shifted(shift)), Layout.of(shifted(shift)).left)
+  plot = plot_of(web_and_db, shifts: [0, shift])
+  (image, left) = (Image.of(plot), Layout.of(plot).left)
   for lane, (name, expected) in [("web", ""), ("db", label)] {
     image.expect_only(0, left, lane, [(names_end(left, "1.00") - text_width(name), name)])
     image.expect_only(left + 600, image.width, lane, [(left + 610, expected)])
@@ -326,7 +302,7 @@ test "a shifted lane has its shift at its right, and no other lane does" {
 }
 
 test "with no window, a picture says what a shift took past an end of the axis" {
-  plot = shifted(each(-11, 21) * times.second)
+  plot = plot_of(web_and_db, shifts: [0, each(-11, 21) * times.second])
   (image, left) = (Image.of(plot), Layout.of(plot).left)
   figure_left = if plot.lanes[1].shift < 0 {
     left - label_gap - text_width("1.00")
@@ -342,10 +318,10 @@ test "with no window, a picture says what a shift took past an end of the axis" 
 
 test "a shift that only reaches an end of the axis moves its tick, and adds no window" {
   (shift, column) = each((-10 * times.second, 12), (20 * times.second, 587))
-  plot = shifted(shift)
+  plot = plot_of(web_and_db, shifts: [0, shift])
   expect marked_columns(plot, 1, band_top, palette.blank_lane) == [column]
   expect Image.of(plot).shows(Layout.of(plot).left, margin, "2 events, with times in UTC")
-  expect Image.of(plot).height == Image.of(shifted(0)).height
+  expect Image.of(plot).height == Image.of(plot_of(web_and_db)).height
 }
 
 // Whether a pixel is darker than a blank lane by at least 12 in red, green or blue.
@@ -358,7 +334,7 @@ test "a lane isn't blank in a short window that its long events may be in" {
   window = Interval { earliest: 1800 * times.second, latest: 1805 * times.second }
   var events = List<(Str, Interval)>()
   events.grow_by(5, ("cron", hour))
-  plot = zoomed(events, window)
+  plot = plot_of(events, span: window)
   (image, left) = (Image.of(plot), Layout.of(plot).left)
   for column in 12..588 {
     expect stands_out(image.pixel(left + column, top_of(0) + band_top))
@@ -377,20 +353,12 @@ fn Stretch.interval(self) -> Interval { nanoseconds(@a.time(), @b.time()) }
 
 type Rows = List<(Service, Stretch)> where 1 <= it.size <= 5
 
-// Every service has a lane, and with no span the window is that of the events.
-fn plot_shifted(rows: [(Service, Stretch)], span: Stretch?, shifts: [Shift; 3]) -> Plot {
-  var timeline = Timeline.new()
-  for service in Service.all { timeline.name_service(service.name) }
-  for (service, event) in rows { timeline.add(service.name, event.interval()) }
-  window = if span is some(chosen) {
-    Window { span: chosen.interval(), is_chosen: true }
-  } else {
-    Window.of(timeline, none, none)
-  }
-
-  timeline.shift(Map.of(Service.all, service => ("{service.name}", shifts[Int(service)])))
-  Plot.of(timeline, window, 600)
+fn events_of(rows: [(Service, Stretch)]) -> List<(Str, Interval)> {
+  rows.map(((service, event)) => (service.name, event.interval()))
 }
+
+// Naming these first gives each service a lane, and so a place in a list of shifts.
+const services: List<Str> = Service.all.map(service => service.name)
 
 test "a band is blank just where nothing can have happened, and elsewhere clearly isn't" (
   rows: Rows,
@@ -398,7 +366,7 @@ test "a band is blank just where nothing can have happened, and elsewhere clearl
   shift: Point,
 ) {
   shifts: [Shift; 3] = [0, shift.time(), 0]
-  plot = plot_shifted(rows, span, shifts)
+  plot = plot_of(events_of(rows), services, span?.interval(), shifts)
   (image, left, window) = (Image.of(plot), Layout.of(plot).left, plot.window.span)
   for lane, service in Service.all {
     events = rows.filter(row => row.0 == service).map(row => row.1.interval())
@@ -415,7 +383,8 @@ test "a band is blank just where nothing can have happened, and elsewhere clearl
 }
 
 test "a shift doesn't move the axis, by its label or by a figure" {
-  (plain, moved) = (Image.of(shifted(0)), Image.of(shifted(each(2, -11) * times.second)))
+  plain = Image.of(plot_of(web_and_db))
+  moved = Image.of(plot_of(web_and_db, shifts: [0, each(2, -11) * times.second]))
   expect moved.drawn_in(top_of(2)) == plain.drawn_in(top_of(2))
 }
 
@@ -425,8 +394,8 @@ test "no shifts move a band, the axis or its labels, or change another lane's ti
   span: Stretch?,
   shifts: [Shift; 3],
 ) {
-  plain = Image.of(plot_shifted(rows, span, [0, 0, 0]))
-  moved = Image.of(plot_shifted(rows, span, shifts))
+  plain = Image.of(plot_of(events_of(rows), services, span?.interval(), [0, 0, 0]))
+  moved = Image.of(plot_of(events_of(rows), services, span?.interval(), shifts))
   for lane in 0..3 {
     for row in [band_top, band_top + band_height - 1] {
       expect moved.drawn_in(top_of(lane) + row) == plain.drawn_in(top_of(lane) + row)
@@ -441,13 +410,12 @@ test "no shifts move a band, the axis or its labels, or change another lane's ti
 }
 
 test "the axis stays still as a shift makes a figure longer" {
-  var timeline = Timeline.new()
-  for _ in 0..each(9, 10, 1000) { timeline.add("a-long-name", seconds(10, 10)) }
-  timeline.add("a-long-name", seconds(0, 0))
-  window = Window { span: seconds(5, 15), is_chosen: true }
-  plain = Image.of(Plot.of(timeline, window, 600))
-  timeline.shift(Map.of_pairs([("a-long-name", each(-6, 6) * times.second)]))
-  expect Image.of(Plot.of(timeline, window, 600)).drawn_in(top_of(1)) == plain.drawn_in(top_of(1))
+  var events = List<(Str, Interval)>()
+  events.grow_by(each(9, 10, 1000), ("a-long-name", seconds(10, 10)))
+  events.push(("a-long-name", seconds(0, 0)))
+  plain = Image.of(plot_of(events, span: seconds(5, 15)))
+  moved = Image.of(plot_of(events, span: seconds(5, 15), shifts: [each(-6, 6) * times.second]))
+  expect moved.drawn_in(top_of(1)) == plain.drawn_in(top_of(1))
 }
 
 test "whatever the shifts, each name, figure and shift is whole, and clear of all else" (
@@ -459,7 +427,7 @@ test "whatever the shifts, each name, figure and shift is whole, and clear of al
   // Some copies of the first row make its lane's figures longer.
   var all = copy rows[..]
   all.grow_by(copies, rows[0])
-  plot = plot_shifted(all, span, shifts)
+  plot = plot_of(events_of(all), services, span?.interval(), shifts)
   (image, layout) = (Image.of(plot), Layout.of(plot))
   (left, right) = (layout.left, layout.left + 600)
   for index, lane in plot.lanes {

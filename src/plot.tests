@@ -1,5 +1,29 @@
 import ./axis { tens }
 
+// Plots events as the command does. `lanes` are named first, as by --lane, and `span` is a window
+// that the user chose. `shifts` are those of the lanes, in order.
+pub fn plot_of(
+  events: [(Str, Interval)],
+  lanes: [Str] = [],
+  span: Interval? = none,
+  shifts: [Shift] = [],
+  width: Width = 600,
+) -> Plot {
+  var timeline = Timeline.new(), by_service = Map<Text, Shift>()
+  for service in lanes { timeline.name_service(service) }
+  for (service, event) in events { timeline.add(service, event) }
+  for lane, shift in shifts { by_service[timeline.lanes.key_at(lane)] = shift }
+
+  window = if span is some(chosen) {
+    Window { span: chosen, is_chosen: true }
+  } else {
+    Window.of(timeline, none, none)
+  }
+
+  timeline.shift(by_service)
+  Plot.of(timeline, window, width)
+}
+
 const whole_axis = Interval { earliest: 0, latest: 5999 }
 
 test "a vague event isn't exact, even if it fits in one column" {
