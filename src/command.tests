@@ -1,6 +1,5 @@
 // Runs the real command on a simulated machine, for other tests.
 import server/scenarios { CommandResult, read_file_bytes, run_command }
-import ./image { Image }
 import ./main
 
 pub const header = "service,earliest,latest\n"
@@ -50,15 +49,4 @@ pub fn expect_counts(options: Str, rows: [Str], expected: [Str]) {
   with_tool(() => {
     expect run_command("--counts {options}", input: log_of(rows)) == counted(expected)
   })
-}
-
-// Expects a picture to be the plain one, but for a label beside each lane that has one.
-pub fn expect_labeled(file: [u8], plain: [u8], labels: [Text]) {
-  var image = Image.read(file)
-  for lane, label in labels {
-    if not label.is_empty() { image.erase(71 + 60 * lane, label) }
-  }
-
-  expect image.is_widened(Image.read(plain))
-  if labels.all(label => label.is_empty()) { expect file == plain }
 }

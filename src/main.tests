@@ -1,6 +1,8 @@
-// These tests run the real main on a simulated machine.
+// Tests of the command as a whole. Those of each rule are beside its module, as in shift.tests.
 import server/scenarios { CommandResult, run_command }
-import ./command { expect_labeled, header, picture_from, with_tool }
+import ./command { header, picture_from, with_tool }
+import ./picture { expect_labeled, ppm_of }
+import ./times { Time }
 
 test "a width that's out of range is refused" with scenarios {
   width = each(599, 20_001)
@@ -23,9 +25,46 @@ type Lanes = List<Name> where it.size <= 2
 // This is 2027-01-07T14:00:00Z.
 const minute_start: i128 = 1_799_330_400 * times.second
 
+fn in_minute(at: Int) -> Time { minute_start + at * times.millisecond }
+
 fn timestamp(at: Millisecond, offset: Offset) -> Text {
   zone = "{if offset < 0 { "-" } else { "+" }}{offset.abs().zero_pad(2)}:00"
   "2027-01-07T{(14 + offset).zero_pad(2)}:00:{(at / 1000).zero_pad(2)}.{(at % 1000).zero_pad(3)}{zone}"
+}
+
+fn Row.service(self) -> Str { names[@name] }
+
+fn Row.ends(self) -> (Millisecond, Millisecond) {
+  if @is_exact { (@a, @a) } else { (min(@a, @b), max(@a, @b)) }
+}
+
+fn Row.line(self) -> Text {
+  (earliest, latest) = @ends()
+  "{@service()},{timestamp(earliest, @offset)},{timestamp(latest, 0)}\n"
+}
+
+fn Row.event(self, shift: Int = 0) -> Interval {
+  (earliest, latest) = @ends()
+  Interval { earliest: in_minute(earliest + shift), latest: in_minute(latest + shift) }
+}
+
+// Expects the command to make of these rows the picture and the counts that the timeline gives.
+// The timeline knows of no shifts, so `labels` has what the command adds beside each lane.
+fn expect_output(
+  arguments: Str,
+  rows: Rows,
+  timeline: Timeline,
+  shown: Window,
+  width: Width,
+  labels: [Text] = [],
+) {
+  log = header + rows.map(row => row.line()).join("")
+  expected = ppm_of(Plot.of(timeline, shown, width))
+  with_tool(() => {
+    expect_labeled(picture_from("--width {width} {arguments}", input: log), expected, labels)
+    expect run_command("--width {width} {arguments} --counts", input: log)
+      == CommandResult { stdout: counts.to_csv(timeline, shown.span) }
+  })
 }
 
 // The claims begin at a Timeline, so this tests that the options and the rows reach it unchanged.
@@ -37,48 +76,26 @@ test "the picture and the counts are of just the lanes, events and window that w
   to: Millisecond?,
 ) with scenarios {
   width = if is_wide { 777 } else { 600 }
-  var timeline = Timeline.new(), arguments = "--width {width}", csv: Text = header
+  var timeline = Timeline.new(), arguments = ""
   for name in lanes {
     timeline.name_service(names[name])
     arguments.add(" --lane {names[name]}")
   }
 
-  for row in rows {
-    (earliest, latest) = if row.is_exact {
-      (row.a, row.a)
-    } else {
-      (min(row.a, row.b), max(row.a, row.b))
-    }
-
-    csv.add("{names[row.name]},{timestamp(earliest, row.offset)},{timestamp(latest, 0)}\n")
-    timeline.add(names[row.name], Interval {
-      earliest: minute_start + earliest * times.millisecond,
-      latest: minute_start + latest * times.millisecond,
-    })
-  }
+  for row in rows { timeline.add(row.service(), row.event()) }
 
   // Any events can be drawn with no window.
   extent = timeline.extent() else panic("there are events")
-  expect_output(arguments, csv, timeline, Window { span: extent, is_chosen: false }, width)
+  expect_output(arguments, rows, timeline, Window { span: extent, is_chosen: false }, width)
 
   if from is some(at) { arguments.add(" --from {timestamp(at, 3)}") }
   if to is some(at) { arguments.add(" --to {timestamp(at, -5)}") }
-  earliest = from.map(at => minute_start + at * times.millisecond) else extent.earliest
-  latest = to.map(at => minute_start + at * times.millisecond) else extent.latest
+  earliest = from.map(at => in_minute(at)) else extent.earliest
+  latest = to.map(at => in_minute(at)) else extent.latest
   if earliest <= latest and (from is not none or to is not none) {
     chosen = Window { span: Interval { earliest, latest }, is_chosen: true }
-    expect_output(arguments, csv, timeline, chosen, width)
+    expect_output(arguments, rows, timeline, chosen, width)
   }
-}
-
-fn expect_output(arguments: Str, csv: Str, timeline: Timeline, shown: Window, width: Width) {
-  var expected = List<u8>()
-  picture.write_ppm(Plot.of(timeline, shown, width), bytes => expected.extend(bytes))
-  with_tool(() => {
-    expect picture_from(arguments, input: csv) == expected
-    expect run_command("{arguments} --counts", input: csv)
-      == CommandResult { stdout: counts.to_csv(timeline, shown.span) }
-  })
 }
 
 // Each service's shift, in milliseconds.
@@ -89,39 +106,23 @@ test "with shifts, the output is that of the moved events in the unshifted windo
   rows: Rows,
   shifts: [ShiftMilliseconds; 3],
 ) with scenarios {
-  var csv: Text = header, arguments = "--width 600", ends = List<Int>()
-  var moved = Timeline.new(), labels = List<Text>()
+  var moved = Timeline.new(), arguments = "", labels = List<Text>()
   for row in rows {
-    (name, shift) = (names[row.name], shifts[row.name])
-    (earliest, latest) =
-      (min(row.a, row.b), if row.is_exact { min(row.a, row.b) } else { max(row.a, row.b) })
-    csv.add("{name},{timestamp(earliest, row.offset)},{timestamp(latest, 0)}\n")
-    ends.extend([earliest, latest])
-
-    seconds = "{if shift < 0 { "" } else { "+" }}{F64(shift) / 1000}"
-    if not moved.lanes.has(name) {
-      arguments.add(" --shift {name}={seconds}")
+    shift = shifts[row.name]
+    if not moved.lanes.has(row.service()) {
+      seconds = "{if shift < 0 { "" } else { "+" }}{F64(shift) / 1000}"
+      arguments.add(" --shift {row.service()}={seconds}")
       labels.push(if shift == 0 { "" } else { "({seconds} s)" })
     }
 
-    moved.add(name, in_minute(earliest + shift, latest + shift))
+    moved.add(row.service(), row.event(shift))
   }
 
-  span = in_minute(ends.min() else panic("there are rows"), ends.max() else panic("there are rows"))
+  span = Interval {
+    earliest: rows.map(row => row.event().earliest).min() else panic("there are rows"),
+    latest: rows.map(row => row.event().latest).max() else panic("there are rows"),
+  }
+
   is_cut = not span.contains(moved.extent() else panic("there are rows"))
-  var expected = List<u8>()
-  plot = Plot.of(moved, Window { span, is_chosen: is_cut }, 600)
-  picture.write_ppm(plot, bytes => expected.extend(bytes))
-  with_tool(() => {
-    expect_labeled(picture_from(arguments, input: csv), expected, labels)
-    expect run_command("{arguments} --counts", input: csv)
-      == CommandResult { stdout: counts.to_csv(moved, span) }
-  })
-}
-
-fn in_minute(earliest: Int, latest: Int) -> Interval {
-  Interval {
-    earliest: minute_start + earliest * times.millisecond,
-    latest: minute_start + latest * times.millisecond,
-  }
+  expect_output(arguments, rows, moved, Window { span, is_chosen: is_cut }, 600, labels)
 }

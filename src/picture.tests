@@ -4,13 +4,26 @@ import ./plot { plot_of }
 import ./timeline { Service }
 import ./times { Interval, Shift, nanoseconds, seconds }
 
-fn Image.of(plot: Plot) -> Image {
+pub fn ppm_of(plot: Plot) -> List<u8> {
   var file = List<u8>()
   write_ppm(plot, bytes => file.extend(bytes))
-  Image.read(file)
+  file
 }
 
+fn Image.of(plot: Plot) -> Image { Image.read(ppm_of(plot)) }
+
 fn top_of(lane: Int) -> Int { title_height + lane * lane_height }
+
+// Expects a picture to be the plain one, but for a label beside each lane that has one.
+pub fn expect_labeled(file: [u8], plain: [u8], labels: [Text]) {
+  var image = Image.read(file)
+  for lane, label in labels {
+    if not label.is_empty() { image.erase(top_of(lane) + text_top, label) }
+  }
+
+  expect image.is_widened(Image.read(plain))
+  if labels.all(label => label.is_empty()) { expect file == plain }
+}
 
 // Returns the columns of the axis that aren't `blank`, in one row of a lane.
 fn marked_columns(plot: Plot, lane: Int, row: Int, blank: Pixel) -> List<Int> {

@@ -1,8 +1,9 @@
 // How shifts are read and applied. How they look is tested in picture.tests.
 import server/scenarios { run_command, write_file }
 import ./command {
-  api_row, counted, expect_counts, expect_labeled, header, log_of, picture_from, refusal, with_tool,
+  api_row, counted, expect_counts, header, log_of, picture_from, refusal, with_tool,
 }
+import ./picture { expect_labeled }
 import ./timeline { NoLane, Timeline }
 import ./times { CalendarTime, Interval, second }
 
