@@ -1,5 +1,5 @@
 import server/scenarios { run_command, write_file }
-import ./command { counted, counts_header, header, with_tool }
+import ./command { counted, counts_header, expect_counts, header, with_tool }
 import ./times { milliseconds }
 
 test "--counts gives a row for each lane, and with no window everything is inside" with scenarios {
@@ -55,6 +55,12 @@ test "ink is summed before it's rounded" {
   events = List.filled(10, milliseconds(0, 1000))
   expect csv_of("web", events, milliseconds(500, 501))
     == "{counts_header}web,10,0,10,5.00,0.02,4.99\n"
+}
+
+test "each figure is rounded by itself, so together they may miss by 0.01" with scenarios {
+  options = "--from 2027-01-07T14:03:09Z --to 2027-01-07T14:03:11Z"
+  rows = ["web,2027-01-07T14:03:00Z,2027-01-07T14:03:20Z"]
+  expect_counts(options, rows, ["web,1,0,1,0.43,0.15,0.43"])
 }
 
 fn expect_written_plainly(name: Str) {

@@ -30,6 +30,16 @@ test "several files are read as one, in the order they're given" with scenarios 
   })
 }
 
+test "two quotes that pair up across rows make one cell, and so one event" with scenarios {
+  log = "service,earliest,latest,message\n"
+    + "api,2027-01-07T14:03:00Z,2027-01-07T14:03:00Z,\"connection reset by\n"
+    + "db,2027-01-07T14:03:01Z,2027-01-07T14:03:01Z,failover\n"
+    + "api,2027-01-07T14:03:02Z,2027-01-07T14:03:02Z,by peer\"\n"
+  with_tool(() => {
+    expect run_command("--counts", input: log) == counted(["api,1,1,1,0.00,1.00,0.00"])
+  })
+}
+
 test "names that differ by more than the spaces around them are different services" {
   names = ["web", "Web", "WEB", "web 1", "web  1", "web-1", "web_1", "café", "cafe\u{301}", "cafe"]
   rows = names.map(name => "{name},{one},{two}\n\u{a0}{name}\t ,{two},{two}\n")
@@ -54,6 +64,19 @@ test "a spreadsheet's export is read by the names of its columns" {
     read("\u{feff}Latest, Note, SERVICE, Earliest\r\n\r\n{two} ,\"a,\nb\", web , {one}\r\n")
   expect timeline.lanes.keys() == ["web"]
   expect timeline.lanes["web"] == [seconds(1, 2)]
+}
+
+test "an export's times are read to the nanosecond, with any form of offset" with scenarios {
+  log = "\u{feff}Note, LATEST,Service,note,earliest\r\n"
+    + "x,2027-01-07T19:33:10+0530, web ,y,2027-01-07T19:03:10+05\r\n"
+    + "\"a,b\",2027-01-07T14:03:10.0000000009Z,Web,,2027-01-07T14:03:10Z\r\n"
+    + ",2027-01-07T14:03:15Z,db,,2027-01-07T14:03:05Z\r\n"
+  with_tool(() => {
+    expect run_command("--counts --from 2027-01-07T14:03:10Z --to 2027-01-07T14:03:10Z", input: log)
+      == counted([
+        "web,1,1,1,0.00,1.00,0.00", "Web,1,1,1,0.00,1.00,0.00", "db,1,0,1,0.50,0.00,0.50",
+      ])
+  })
 }
 
 test "two other columns may have the same name" {
@@ -187,6 +210,19 @@ test "a wrong row in any file stops the picture, and the message says what's wro
   with_tool(() => {
     write_file("odd.csv", contents)
     expect run_command(files) == refusal(1, "odd.csv, {problem}")
+  })
+}
+
+test "a last time with no offset stops the counts" with scenarios {
+  with_tool(() => {
+    write_file("api.csv", log_of(["api,2027-01-07T14:03:00Z,2027-01-07T14:03:05Z"]))
+    write_file("db.csv", log_of([
+      "db,2027-01-07T14:03:01Z,2027-01-07T14:03:02Z",
+      "db,2027-01-07T14:03:03Z,2027-01-07T14:03:04",
+    ]))
+
+    expect run_command("--counts api.csv db.csv")
+      == refusal(1, "db.csv, line 3: latest isn't a time such as 2027-01-07T14:03:20.5Z")
   })
 }
 

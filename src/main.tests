@@ -1,5 +1,5 @@
 // Tests of the command as a whole. Those of each rule are beside its module, as in shift.tests.
-import server/scenarios { CommandResult, run_command }
+import server/scenarios { CommandResult, run_command, write_file }
 import ./command { header, picture_from, with_tool }
 import ./picture { expect_labeled, ppm_of }
 import ./times { Time }
@@ -9,6 +9,36 @@ test "a width that's out of range is refused" with scenarios {
   with_tool(() => {
     result = run_command("web.csv --width {width}")
     expect result.exit_code == 2 and result.stderr.contains("--width")
+  })
+}
+
+test "of two things that are wrong, the same one is always reported" with scenarios {
+  backward = "--from 2027-01-07T14:00:02Z --to 2027-01-07T14:00:01Z"
+  too_large = "--shift web=86401"
+
+  // Each row's first fault is reported ahead of its second, in the order of a run.
+  (first, second) = each(
+    ("--from noon", "--to noon"),
+    ("--to noon", too_large),
+    (backward, too_large),
+    (too_large, "--out api.csv"),
+    ("--out api.csv", "--lane ' '"),
+    ("web.csv --out web.csv", "--lane ' '"),
+    ("--lane ' '", "titled.csv --out titled.csv"),
+    ("bad.csv", "titled.csv --out titled.csv"),
+    ("titled.csv --out titled.csv", "bad.csv"),
+    ("missing.csv", "bad.csv"),
+    ("bad.csv", "missing.csv"),
+    ("bad.csv", "--from 2027-01-08T00:00:00Z"),
+    ("web.csv --from 2027-01-08T00:00:00Z", "--shift db=1"),
+    ("web.csv --shift db=1", "--out missing/out.ppm"),
+  )
+
+  with_tool(() => {
+    write_file("titled.csv", "exported on Thursday\n{header}")
+    alone = run_command(first)
+    expect alone.exit_code != 0 and run_command(second) != alone
+    expect run_command("{first} {second}") == alone
   })
 }
 

@@ -37,6 +37,26 @@ test "the counts are saved as a picture is, and never over an input" with scenar
   })
 }
 
+test "an input isn't replaced even if a title hides its header" with scenarios {
+  log = "exported on Thursday\n" + log_of(["api,2027-01-07T14:03:00Z,2027-01-07T14:03:05Z"])
+  with_tool(() => {
+    write_file("titled.csv", log)
+    expect run_command("--counts --out titled.csv titled.csv")
+      == refusal(2, "--out is one of the inputs")
+    expect read_file("titled.csv") == log
+  })
+}
+
+test "no folder is made for --out" with scenarios {
+  log = log_of(["api,2027-01-07T14:03:00Z,2027-01-07T14:03:05Z"])
+  missing = "no such file or folder"
+  with_tool(() => {
+    expect run_command("--counts --out missing/out.csv", input: log)
+      == refusal(3, "couldn't write the counts: \"missing/out.csv\": {missing}")
+    expect run_command("missing") == refusal(2, "\"missing\": {missing}")
+  })
+}
+
 test "a reader that goes away ends the tool with 141" with scenarios {
   with_tool(() => {
     process = start_command("web.csv")

@@ -207,6 +207,20 @@ test "a shift doesn't move an end that's left out, so what passes it is counted"
   expect_counts(options, ["db,2027-01-07T14:03:00Z,2027-01-07T14:03:09Z"], [counts_of_db])
 }
 
+test "with no window, even a nanosecond past the unshifted events is counted" with scenarios {
+  rows = [
+    "api,2027-01-07T14:03:00Z,2027-01-07T14:03:00Z",
+    "db,2027-01-07T14:03:00Z,2027-01-07T14:03:09Z",
+    "cron,2027-01-07T14:03:09Z,2027-01-07T14:03:09Z",
+  ]
+
+  expect_counts("--shift api=-1 --shift db=+3 --shift cron=0.000000001", rows, [
+    "api,1,0,0,1.00,0.00,0.00",
+    "db,1,0,1,0.00,0.75,0.25",
+    "cron,1,0,0,0.00,0.00,1.00",
+  ])
+}
+
 // Refusals
 
 const unreadable_shift =

@@ -146,6 +146,20 @@ test "a window may be one instant, and hold no events" with scenarios {
   ])
 }
 
+test "an event in a leap second is counted where it's drawn" with scenarios {
+  rows = [
+    "early,2016-12-31T23:59:59.9Z,2016-12-31T23:59:59.9Z",
+    "tick,2016-12-31T23:59:60.5Z,2016-12-31T23:59:60.5Z",
+    "smear,2016-12-31T23:59:60.5Z,2017-01-01T00:00:00.5Z",
+  ]
+
+  expect_counts("--from 2017-01-01T00:00:00Z", rows, [
+    "early,1,0,0,1.00,0.00,0.00",
+    "tick,1,1,1,0.00,1.00,0.00",
+    "smear,1,0,1,0.50,0.50,0.00",
+  ])
+}
+
 // Refusals
 
 test "a window that ends before it starts is refused" with scenarios {
