@@ -27,7 +27,7 @@ pub fn Problem.message(self) -> Text {
     :bad_csv(kind) => "{kind.message()}"
     :missing_column(column) => "the header has no column named {column.name}"
     :blank_service => "the service has no name"
-    :bad_time(column) => "{column.name} isn't a time such as 2027-01-07T14:03:20.5Z"
+    :bad_time(column) => times.not_a_time(column.name)
     :backward => "earliest is after latest"
   }
 }

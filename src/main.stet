@@ -42,26 +42,18 @@ fn Options.inputs(self) -> List<cli.File?> {
   if @files.is_empty() { [none] } else { @files.map(file => some(file)) }
 }
 
-// Reads standard input if there's no file.
-fn read_events(edit timeline: Timeline, file: cli.File?) {
-  claim if succeeds { input.read_into returned _ }
+fn main() -> u8 {
+  options = cli.read<Options>("timeline") catch e { return cli.report(e) }
+  run(options) catch e {
+    failure = match e {
+      Failure(failure) => failure
+      io.Error(unreadable) => cannot_start("{unreadable}")
+    }
 
-  bytes = io.reader_or_stdin(file?.path()).read_all()
-  input.read_into(edit timeline, bytes) catch mistake {
-    source = file?.text() else "standard input"
-    fail bad_input("{source}, line {mistake.line}: {mistake.problem.message()}")
+    return io.report(failure.exit_code, "timeline: {system.unquoted_line(failure.message)}")
   }
-}
 
-fn read_time(option: Str, text: Text?) -> Stamp? {
-  written = try text
-  times.parse(written.trim())
-    else fail cannot_start("{option} isn't a time such as 2027-01-07T14:03:20.5Z")
-}
-
-table failure_for(refusal: window.Refusal) -> Failure {
-  :no_events => bad_input("there are no events to draw")
-  :backward  => cannot_start("the window ends before it starts")
+  0
 }
 
 fn run(options: Options) {
@@ -97,16 +89,42 @@ fn run(options: Options) {
   claim never uses Stdout except [io.save_or_print]
   claim never uses files except [files.read, io.save_or_print]
 
-  // Options that contradict each other are refused without waiting for the input.
+  // What's wrong with the options is refused without waiting for the input.
+  (from, to) = read_window_ends(options)
+  shifts = shift.read_all(options.shifts) catch refusal { fail cannot_start(refusal.message()) }
+  output.check(options.out, options.inputs(), is_picture: not options.counts)
+
+  var timeline = read_timeline(options)
+
+  // The window comes first, so that no shift can move the axis.
+  shown = Window.of(timeline, from, to) catch refusal { fail failure_for(refusal) }
+  timeline.shift(shifts) catch e {
+    fail cannot_start("--shift names {e.service}, which has no lane")
+  }
+
+  write(options, timeline, shown)
+}
+
+fn read_window_ends(options: Options) -> (Stamp?, Stamp?) {
   (from, to) = (read_time("--from", options.from), read_time("--to", options.to))
   if from is some(start) and to is some(end) and Interval.between(start, end) is none {
     fail failure_for(:backward)
   }
 
-  shifts = shift.read_all(options.shifts) catch refusal { fail cannot_start(refusal.message()) }
+  (from, to)
+}
 
-  output.check(options.out, options.inputs(), is_picture: not options.counts)
+fn read_time(option: Str, text: Text?) -> Stamp? {
+  written = try text
+  times.parse(written.trim()) else fail cannot_start(times.not_a_time(option))
+}
 
+table failure_for(refusal: window.Refusal) -> Failure {
+  :no_events => bad_input("there are no events to draw")
+  :backward  => cannot_start("the window ends before it starts")
+}
+
+fn read_timeline(options: Options) -> Timeline {
   var timeline = Timeline.new()
   for lane in options.lanes {
     service = input.service_name(lane) else fail cannot_start("--lane needs a service's name")
@@ -118,12 +136,21 @@ fn run(options: Options) {
     read_events(edit timeline, file)
   }
 
-  // The window comes first, so that no shift can move the axis.
-  shown = Window.of(timeline, from, to) catch refusal { fail failure_for(refusal) }
-  timeline.shift(shifts) catch e {
-    fail cannot_start("--shift names {e.service}, which has no lane")
-  }
+  timeline
+}
 
+// Reads standard input if there's no file.
+fn read_events(edit timeline: Timeline, file: cli.File?) {
+  claim if succeeds { input.read_into returned _ }
+
+  bytes = io.reader_or_stdin(file?.path()).read_all()
+  input.read_into(edit timeline, bytes) catch mistake {
+    source = file?.text() else "standard input"
+    fail bad_input("{source}, line {mistake.line}: {mistake.problem.message()}")
+  }
+}
+
+fn write(options: Options, timeline: Timeline, shown: Window) {
   {
     if options.counts {
       text = counts.to_csv(timeline, shown.span)
@@ -133,21 +160,6 @@ fn run(options: Options) {
       io.save_or_print(options.out?.path(), add => picture.write_ppm(plot, add))
     }
   } catch e {
-    lost = if options.counts { "counts" } else { "picture" }
-    fail output_lost("couldn't write the {lost}: {e}")
+    fail output_lost("couldn't write the {if options.counts { "counts" } else { "picture" }}: {e}")
   }
-}
-
-fn main() -> u8 {
-  options = cli.read<Options>("timeline") catch e { return cli.report(e) }
-  run(options) catch e {
-    failure = match e {
-      Failure(failure) => failure
-      io.Error(unreadable) => cannot_start("{unreadable}")
-    }
-
-    return io.report(failure.exit_code, "timeline: {system.unquoted_line(failure.message)}")
-  }
-
-  0
 }

@@ -38,6 +38,9 @@ pub fn parse(text: Str) -> Stamp? {
   Stamp { time: at, is_leap }
 }
 
+// The message for an option or a column that `parse` can't read.
+pub fn not_a_time(name: Str) -> Text { "{name} isn't a time such as 2027-01-07T14:03:20.5Z" }
+
 // A number for the second that a stamp is in. They're in order, and a leap second has its own.
 fn Stamp.second_number(self) -> i128 {
   2 * @time.floor_div(second) - if @is_leap { 1 } else { 0 }
