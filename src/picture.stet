@@ -1,20 +1,13 @@
-// Draws a plot as a PPM image.
-import ./axis { Axis, Width }
+// Draws a plot as a PPM image, in strips from the top down. layout.stet places things across them.
 import ./canvas { Canvas, text_height, text_width }
-import ./counts
-import ./ink
+import ./captions
+import ./layout { Layout, label_gap, margin }
 import ./legend
-import ./marks { Mark }
 import ./palette { Pixel, Scale }
 import ./plot { Lane, Plot }
-import ./shift
-import ./timeline { Timeline }
-import ./window { Window }
 
 // Sizes are in pixels. A lane has a band for its ink, and a tick reaches past the band on both
 // sides, so that it stands out even in a dark smear.
-const margin = 16
-const label_gap = 10
 const title_height = 2 * margin + text_height
 const band_height = 36
 const tick_overhang = 7
@@ -24,101 +17,7 @@ const text_top = (lane_height - text_height) / 2
 const mark_height = 8
 const line_height = text_height + 4
 const axis_height = mark_height + 4 + 2 * line_height + margin
-
-// What a window's picture says about the figures. Each line fits under the narrowest axis.
-const notes = [
-  "left of a lane: events' worth before the window",
-  "right of a lane: events' worth after the window",
-]
-
-const notes_height = notes.size * line_height + margin
-
-// Where the axis is in the picture, how wide the whole picture is, and which times are marked. The
-// `before` figures have a column between the names and the axis, which is `figure_room` wide. The
-// shifts begin `shift_gap` past the axis, which leaves room for the `after` figures.
-data Layout { left: Int, width: Int, marks: List<Mark>, figure_room: Size, shift_gap: Size }
-
-// This is empty unless the service's clock was corrected.
-fn shift_label(lane: Lane) -> Text {
-  if lane.shift == 0 { "" } else { "({shift.text(lane.shift)} s)" }
-}
-
-// Each of these is empty if no event reaches that side of the window.
-fn before_figure(lane: Lane) -> Text {
-  if lane.counts.reaches_before { counts.figure(lane.counts.before) } else { "" }
-}
-
-fn after_figure(lane: Lane) -> Text {
-  if lane.counts.reaches_after { counts.figure(lane.counts.after) } else { "" }
-}
-
-// The width of a figure, with a gap on each side.
-fn room_for(figure: Str) -> Size {
-  if figure.is_empty() { 0 } else { text_width(figure) + 2 * label_gap }
-}
-
-// The room that a `before` figure would need if all of a lane's events were before the window.
-// Every picture keeps it, since a shift could take them there.
-fn room_before(event_counts: [Int]) -> Size {
-  room_for(counts.figure((event_counts.max() else 0) * ink.per_event))
-}
-
-// Where the axis begins. It's given nothing that a shift can change.
-fn left_of(axis: Axis, names: [Text], figure_room: Size) -> Int {
-  var before = (names.map(name => text_width(name)).max() else 0) + label_gap + figure_room
-
-  // A time's label is centered on its mark, and so may stick out past either end of the axis.
-  for mark in marks.along(axis) {
-    for line in mark.label { before = max(before, text_width(line) / 2 - mark.column) }
-  }
-
-  margin + before
-}
-
-fn Layout.of(plot: Plot) -> Layout {
-  figure_room = room_before(plot.lanes.map(lane => lane.counts.events))
-  left = left_of(plot.axis, plot.lanes.map(lane => lane.service), figure_room)
-
-  var after = 0, widest_shift = 0
-  for lane in plot.lanes {
-    after = max(after, room_for(after_figure(lane)))
-    widest_shift = max(widest_shift, text_width(shift_label(lane)))
-  }
-
-  shift_gap = max(after, label_gap)
-  if widest_shift > 0 { after = shift_gap + widest_shift }
-
-  time_marks = marks.along(plot.axis)
-  for mark in time_marks {
-    for line in mark.label {
-      after = max(after, mark.column + text_width(line) / 2 - plot.axis.width)
-    }
-  }
-
-  width = left + max(plot.axis.width + after, text_width(title(plot))) + margin
-  Layout { left, width, marks: time_marks, figure_room, shift_gap }
-}
-
-// A shift keeps the window, the lanes and how many events each has. So it can't move the axis or
-// the bands, which all begin at `left`.
-pub proof fn no_shift_moves_the_axis(
-  plain: Timeline,
-  moved: Timeline,
-  window: Window,
-  width: Width,
-) {
-  require moved.lanes.keys() == plain.lanes.keys()
-  require every service, events in moved.lanes { events.size == plain.lanes[service].size }
-
-  claim Layout.of(Plot.of(moved, window, width)).left
-    == Layout.of(Plot.of(plain, window, width)).left
-
-  if Plot.of(plain, window, width) returns before and Plot.of(moved, window, width) returns after {
-    prove after.lanes.map(lane => lane.service) == before.lanes.map(lane => lane.service)
-    prove after.lanes.map(lane => lane.counts.events)
-      == before.lanes.map(lane => lane.counts.events)
-  }
-}
+const notes_height = captions.notes.size * line_height + margin
 
 // Passes `add` the image a strip at a time, so that it's never all in memory.
 pub fn write_ppm<E>(plot: Plot, add: fn([u8]) fails E) {
@@ -147,19 +46,9 @@ pub fn write_ppm<E>(plot: Plot, add: fn([u8]) fails E) {
   if plot.shows_window() { add(draw_notes(layout).bytes) }
 }
 
-fn title(plot: Plot) -> Text {
-  events = plot.lanes.sum(lane => lane.counts.events).with_noun("event", "events")
-  if not plot.shows_window() { return "{events}, with times in UTC" }
-
-  possible = plot.lanes.sum(lane => lane.counts.possible).with_commas()
-  from = marks.date_and_time(plot.window.span.earliest)
-  to = marks.date_and_time(plot.window.span.latest)
-  "{possible} of {events} may be in the window from {from} to {to} UTC"
-}
-
 fn draw_title(layout: Layout, plot: Plot) -> Canvas {
   var canvas = Canvas.new(layout.width, title_height)
-  canvas.write(layout.left, margin, title(plot), palette.text)
+  canvas.write(layout.left, margin, captions.title(plot), palette.text)
   canvas
 }
 
@@ -195,8 +84,8 @@ fn draw_lane(layout: Layout, scale: Scale, lane: Lane) -> Canvas {
   }
 
   var canvas = Canvas.new(layout.width, lane_height)
-  (name, before, after) = (lane.service, before_figure(lane), after_figure(lane))
-  name_left = layout.left - layout.figure_room - label_gap - text_width(name)
+  (name, before, after) = (lane.service, captions.before_figure(lane), captions.after_figure(lane))
+  name_left = layout.left - layout.name_gap - text_width(name)
   canvas.write(name_left, text_top, name, palette.text)
   canvas.write(layout.left - label_gap - text_width(before), text_top, before, palette.text)
 
@@ -229,7 +118,7 @@ fn draw_lane(layout: Layout, scale: Scale, lane: Lane) -> Canvas {
 
   right = layout.left + lane.ink.size
   canvas.write(right + label_gap, text_top, after, palette.text)
-  canvas.write(right + layout.shift_gap, text_top, shift_label(lane), palette.text)
+  canvas.write(right + layout.shift_gap, text_top, captions.shift_label(lane), palette.text)
   canvas
 }
 
@@ -260,7 +149,7 @@ fn draw_axis(layout: Layout, axis_width: Int) -> Canvas {
 
 fn draw_notes(layout: Layout) -> Canvas {
   var canvas = Canvas.new(layout.width, notes_height)
-  for index, line in notes {
+  for index, line in captions.notes {
     canvas.write(layout.left, index * line_height, line, palette.text)
   }
 

@@ -1,6 +1,8 @@
 import ./image { Image }
+import ./ink
 import ./palette { brightness }
 import ./plot { plot_of }
+import ./shift
 import ./timeline { Service }
 import ./times { Interval, Shift, nanoseconds, seconds }
 
@@ -326,7 +328,7 @@ test "with no window, a picture says what a shift took past an end of the axis" 
   expect marked_columns(plot, 1, band_top, palette.blank_lane) == []
   expect image.shows(figure_left, top_of(1) + text_top, "1.00")
   expect image.shows(left, margin, "1 of 2 events may be in the window from 1970-01-01 00:00:00 to")
-  expect image.shows(left, image.height - notes_height, notes[0])
+  expect image.shows(left, image.height - notes_height, captions.notes[0])
 }
 
 test "a shift that only reaches an end of the axis moves its tick, and adds no window" {
@@ -444,15 +446,15 @@ test "whatever the shifts, each name, figure and shift is whole, and clear of al
   (image, layout) = (Image.of(plot), Layout.of(plot))
   (left, right) = (layout.left, layout.left + 600)
   for index, lane in plot.lanes {
-    (name, before) = (Service.all[index].name, before_figure(lane))
+    (name, before) = (Service.all[index].name, captions.before_figure(lane))
     image.expect_only(0, left, index, [
-      (left - layout.figure_room - label_gap - text_width(name), name),
+      (left - layout.name_gap - text_width(name), name),
       (left - label_gap - text_width(before), before),
     ])
 
     label = if shifts[index] == 0 { "" } else { "({shift.text(shifts[index])} s)" }
     image.expect_only(right, image.width, index, [
-      (right + label_gap, after_figure(lane)),
+      (right + label_gap, captions.after_figure(lane)),
       (right + layout.shift_gap, label),
     ])
   }
