@@ -52,22 +52,6 @@ fn draw_title(layout: Layout, plot: Plot) -> Canvas {
   canvas
 }
 
-// Whether the pixels at `x` show a column's ink: all of it in the band, and the exact part in a
-// tick that reaches past the band. The rest of them are blank, or a guide.
-spec fn shows_ink(canvas: Canvas, x: Int, scale: Scale, lane: Lane, column: Int) -> Bool {
-  (units, exact_units) = (lane.ink[column], lane.exact_ink[column])
-  every y in 0..lane_height {
-    color = canvas.pixel(x, y)
-    if band_top <= y < band_top + band_height {
-      color == if lane.is_possible[column] { scale.color(units) } else { palette.blank_lane }
-    } else if band_top - tick_overhang <= y < band_top + band_height + tick_overhang {
-      color == if exact_units > 0 { scale.color(exact_units) } else { palette.page }
-    } else {
-      color == palette.page or color == palette.guide
-    }
-  }
-}
-
 fn draw_lane(layout: Layout, scale: Scale, lane: Lane) -> Canvas {
   proved require every units in lane.ink { units <= scale.peak }
   claim result.width == layout.width and result.height == lane_height
@@ -83,30 +67,46 @@ fn draw_lane(layout: Layout, scale: Scale, lane: Lane) -> Canvas {
     }
   }
 
-  var canvas = Canvas.new(layout.width, lane_height)
-  (name, before, after) = (lane.service, captions.before_figure(lane), captions.after_figure(lane))
-  name_left = layout.left - layout.name_gap - text_width(name)
-  canvas.write(name_left, text_top, name, palette.text)
-  canvas.write(layout.left - label_gap - text_width(before), text_top, before, palette.text)
+  var canvas = draw_guides(layout)
+  draw_ink(edit canvas, layout.left, scale, lane)
+  draw_captions(edit canvas, layout, lane)
+  canvas
+}
 
-  // Guides are only drawn between the lanes, where they can't be taken for ink.
+// Returns a lane's strip with just its guides. They're only drawn between the lanes, where they
+// can't be taken for ink.
+fn draw_guides(layout: Layout) -> Canvas {
+  claim result.width == layout.width and result.height == lane_height
+  claim has_only_guides_from(result, layout.left)
+
+  var canvas = Canvas.new(layout.width, lane_height)
   guide_height = band_top - tick_overhang - 1
   for mark in layout.marks {
-    invariant is_blank_from(canvas, layout.left)
+    invariant has_only_guides_from(canvas, layout.left)
 
     for top in [0, lane_height - guide_height] {
       canvas.fill(layout.left + mark.column, top, 1, guide_height, palette.guide)
     }
   }
 
+  canvas
+}
+
+// Draws the band, and the ticks that reach past it.
+fn draw_ink(edit canvas: Canvas, left: Int, scale: Scale, lane: Lane) {
+  proved require canvas.height == lane_height and has_only_guides_from(canvas, left)
+  claim canvas.width == (old canvas).width and canvas.height == lane_height
+  claim every column in 0..lane.ink.size {
+    0 <= left + column < canvas.width and shows_ink(canvas, left + column, scale, lane, column)
+  }
+
   for column, units in lane.ink {
-    invariant is_blank_from(canvas, layout.left + column)
+    invariant has_only_guides_from(canvas, left + column)
     invariant every done in 0..column {
-      0 <= layout.left + done < canvas.width
-        and shows_ink(canvas, layout.left + done, scale, lane, done)
+      0 <= left + done < canvas.width and shows_ink(canvas, left + done, scale, lane, done)
     }
 
-    x = layout.left + column
+    x = left + column
     if lane.exact_ink[column] > 0 {
       tick_color = scale.color(lane.exact_ink[column])
       canvas.fill(x, band_top - tick_overhang, 1, band_height + 2 * tick_overhang, tick_color)
@@ -115,22 +115,21 @@ fn draw_lane(layout: Layout, scale: Scale, lane: Lane) -> Canvas {
     color: Pixel = if lane.is_possible[column] { scale.color(units) } else { palette.blank_lane }
     canvas.fill(x, band_top, 1, band_height, color)
   }
-
-  right = layout.left + lane.ink.size
-  canvas.write(right + label_gap, text_top, after, palette.text)
-  canvas.write(right + layout.shift_gap, text_top, captions.shift_label(lane), palette.text)
-  canvas
 }
 
-// Whether a lane has nothing but guides from `left` on.
-spec fn is_blank_from(canvas: Canvas, left: Int) -> Bool {
-  every x in max(left, 0)..canvas.width {
-    every y in 0..lane_height {
-      is_in_reach = band_top - tick_overhang <= y < band_top + band_height + tick_overhang
-      canvas.pixel(x, y) == palette.page
-        or (canvas.pixel(x, y) == palette.guide and not is_in_reach)
-    }
+// Writes the name and the `before` figure to the left of the band, and the rest to its right.
+fn draw_captions(edit canvas: Canvas, layout: Layout, lane: Lane) {
+  claim canvas.width == (old canvas).width and canvas.height == (old canvas).height
+  claim every x in max(layout.left, 0)..min(layout.left + lane.ink.size, canvas.width) {
+    every y in 0..canvas.height { canvas.pixel(x, y) == (old canvas).pixel(x, y) }
   }
+
+  (left, right) = (layout.left, layout.left + lane.ink.size)
+  (name, figure) = (lane.service, captions.before_figure(lane))
+  canvas.write(left - layout.name_gap - text_width(name), text_top, name, palette.text)
+  canvas.write(left - label_gap - text_width(figure), text_top, figure, palette.text)
+  canvas.write(right + label_gap, text_top, captions.after_figure(lane), palette.text)
+  canvas.write(right + layout.shift_gap, text_top, captions.shift_label(lane), palette.text)
 }
 
 fn draw_axis(layout: Layout, axis_width: Int) -> Canvas {
@@ -154,4 +153,30 @@ fn draw_notes(layout: Layout) -> Canvas {
   }
 
   canvas
+}
+
+// Whether the pixels at `x` show a column's ink: all of it in the band, and the exact part in a
+// tick that reaches past the band. The rest of them are the bare page, or a guide.
+spec fn shows_ink(canvas: Canvas, x: Int, scale: Scale, lane: Lane, column: Int) -> Bool {
+  (units, exact_units) = (lane.ink[column], lane.exact_ink[column])
+  every y in 0..lane_height {
+    color = canvas.pixel(x, y)
+    if band_top <= y < band_top + band_height {
+      color == if lane.is_possible[column] { scale.color(units) } else { palette.blank_lane }
+    } else if band_top - tick_overhang <= y < band_top + band_height + tick_overhang {
+      color == if exact_units > 0 { scale.color(exact_units) } else { palette.page }
+    } else {
+      color == palette.page or color == palette.guide
+    }
+  }
+}
+
+// Whether a lane has nothing but guides from `left` on.
+spec fn has_only_guides_from(canvas: Canvas, left: Int) -> Bool {
+  every x in max(left, 0)..canvas.width {
+    every y in 0..lane_height {
+      is_in_tick = band_top - tick_overhang <= y < band_top + band_height + tick_overhang
+      canvas.pixel(x, y) == palette.page or (canvas.pixel(x, y) == palette.guide and not is_in_tick)
+    }
+  }
 }
