@@ -2,6 +2,7 @@
 import ./axis { Axis, Width }
 import ./counts { Counts }
 import ./ink
+import ./shares
 import ./timeline { Timeline }
 import ./times { Interval, Shift }
 import ./window { Window }
@@ -52,9 +53,9 @@ spec fn Lane.holds(self, axis: Axis, window: Interval, events: [Interval]) -> Bo
   @ink.size == axis.width
     and axis.covers(window)
     and @counts == Counts.of(window, events)
-    and every column, units in @ink { units == ink.total_in(axis, window, events, column) }
+    and every column, units in @ink { units == shares.total_in(axis, window, events, column) }
     and every column, units in @ink {
-      units == 0 or any event in events { ink.may_ink(axis, window, event, column) }
+      units == 0 or any event in events { shares.may_ink(axis, window, event, column) }
     }
 }
 
@@ -62,7 +63,8 @@ spec fn Lane.holds(self, axis: Axis, window: Interval, events: [Interval]) -> Bo
 // window, and nothing from a vague event, however little of it is there.
 spec fn Lane.has_ticks_of(self, axis: Axis, window: Interval, events: [Interval]) -> Bool {
   @exact_ink.size == axis.width and every column, units in @exact_ink {
-    units == ink.per_event * events.count(event => ink.is_exactly_in(axis, window, event, column))
+    units
+      == ink.per_event * events.count(event => shares.is_exactly_in(axis, window, event, column))
   }
 }
 
@@ -70,7 +72,7 @@ spec fn Lane.has_ticks_of(self, axis: Axis, window: Interval, events: [Interval]
 // event.
 spec fn Lane.has_reach_of(self, axis: Axis, window: Interval, events: [Interval]) -> Bool {
   @is_possible.size == axis.width and every column, is_possible in @is_possible {
-    is_possible == any event in events { ink.may_ink(axis, window, event, column) }
+    is_possible == any event in events { shares.may_ink(axis, window, event, column) }
   }
 }
 
@@ -88,21 +90,21 @@ fn Lane.of(
   exact_events = events.filter(event => event.is_exact())
   prove every column in 0..axis.width {
     exact_ink =
-      ink.per_event * events.count(event => ink.is_exactly_in(axis, window, event, column))
-    ink.total_in(axis, window, exact_events, column) == exact_ink
-      and exact_ink <= ink.total_in(axis, window, events, column)
+      ink.per_event * events.count(event => shares.is_exactly_in(axis, window, event, column))
+    shares.total_in(axis, window, exact_events, column) == exact_ink
+      and exact_ink <= shares.total_in(axis, window, events, column)
   } by {
-    ink.exact_events_count_in_full(axis, window, exact_events, column)
-    ink.exact_events_count_in_full(axis, window, events, column)
+    shares.exact_events_count_in_full(axis, window, exact_events, column)
+    shares.exact_events_count_in_full(axis, window, events, column)
   }
 
   Lane {
     service,
     shift,
     counts: Counts.of(window, events),
-    ink: ink.of_events(axis, window, events),
-    exact_ink: ink.of_events(axis, window, exact_events),
-    is_possible: ink.possible_columns(axis, window, events),
+    ink: shares.of_events(axis, window, events),
+    exact_ink: shares.of_events(axis, window, exact_events),
+    is_possible: shares.possible_columns(axis, window, events),
   }
 }
 
