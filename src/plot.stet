@@ -36,7 +36,7 @@ pub fn Plot.of(timeline: Timeline, window: Window, width: Width) -> Plot {
       and lane.shift == timeline.shift_of(lane.service)
       and lane.holds(result.axis, window.span, timeline.lanes.value_at(index))
       and lane.has_ticks_of(result.axis, window.span, timeline.lanes.value_at(index))
-      and lane.has_reach_of(result.axis, window.span, timeline.lanes.value_at(index))
+      and lane.has_possible_columns_of(result.axis, window.span, timeline.lanes.value_at(index))
   }
 
   axis = Axis.covering(window.span, width)
@@ -54,9 +54,6 @@ spec fn Lane.holds(self, axis: Axis, window: Interval, events: [Interval]) -> Bo
     and axis.covers(window)
     and @counts == Counts.of(window, events)
     and every column, units in @ink { units == shares.total_in(axis, window, events, column) }
-    and every column, units in @ink {
-      units == 0 or any event in events { shares.may_ink(axis, window, event, column) }
-    }
 }
 
 // Whether `exact_ink` has a whole event's ink for each exact event that's in a column and in the
@@ -70,22 +67,22 @@ spec fn Lane.has_ticks_of(self, axis: Axis, window: Interval, events: [Interval]
 
 // Whether `is_possible` is set in just the columns that hold a time in both the window and an
 // event.
-spec fn Lane.has_reach_of(self, axis: Axis, window: Interval, events: [Interval]) -> Bool {
+spec fn Lane.has_possible_columns_of(
+  self,
+  axis: Axis,
+  window: Interval,
+  events: [Interval],
+) -> Bool {
   @is_possible.size == axis.width and every column, is_possible in @is_possible {
-    is_possible == any event in events { shares.may_ink(axis, window, event, column) }
+    is_possible == any event in events { shares.is_possible_in(axis, window, event, column) }
   }
 }
 
-fn Lane.of(
-  axis: Axis,
-  window: Interval,
-  service: Text,
-  events: [Interval],
-  shift: Shift = 0,
-) -> Lane {
+fn Lane.of(axis: Axis, window: Interval, service: Text, events: [Interval], shift: Shift) -> Lane {
   proved require axis.covers(window)
   claim result.service == service and result.shift == shift and result.holds(axis, window, events)
-  claim result.has_ticks_of(axis, window, events) and result.has_reach_of(axis, window, events)
+  claim result.has_ticks_of(axis, window, events)
+    and result.has_possible_columns_of(axis, window, events)
 
   exact_events = events.filter(event => event.is_exact())
   prove every column in 0..axis.width {
@@ -104,8 +101,28 @@ fn Lane.of(
     counts: Counts.of(window, events),
     ink: shares.of_events(axis, window, events),
     exact_ink: shares.of_events(axis, window, exact_events),
-    is_possible: shares.possible_columns(axis, window, events),
+    is_possible: possible_columns(axis, window, events),
   }
+}
+
+// Returns whether any of a lane's events can have happened in each column, within the window. The
+// ink doesn't tell, since a share may round to nothing.
+fn possible_columns(axis: Axis, window: Interval, events: [Interval]) -> List<Bool> {
+  require axis.covers(window)
+  claim result.size == axis.width
+  claim every column, is_possible in result {
+    is_possible == any event in events { shares.is_possible_in(axis, window, event, column) }
+  }
+
+  var columns = List.filled(axis.width, false)
+  for event in events {
+    if not window.meets(event) { continue }
+
+    shown = window.overlap(event)
+    columns[axis.column_of(shown.earliest)..axis.column_of(shown.latest) + 1].fill(true)
+  }
+
+  columns
 }
 
 // Whether the picture has to say what its window is. Even if the user chose none, a shift can take

@@ -26,14 +26,16 @@ pub fn plot_of(
 
 const whole_axis = Interval { earliest: 0, latest: 5999 }
 
+fn lane_of(window: Interval, events: [Interval]) -> Lane { Lane.of(tens, window, "web", events, 0) }
+
 test "a vague event isn't exact, even if it fits in one column" {
   (earliest, latest) = each((30, 31), (30, 39), (39, 40))
-  lane = Lane.of(tens, whole_axis, "web", [Interval { earliest, latest }])
+  lane = lane_of(whole_axis, [Interval { earliest, latest }])
   expect lane.exact_ink == List.filled(600, 0)
 }
 
 test "each exact event in a column adds to its tick, and the smear around them doesn't" {
-  lane = Lane.of(tens, whole_axis, "web", [
+  lane = lane_of(whole_axis, [
     Interval { earliest: 30, latest: 30 },
     Interval { earliest: 0, latest: 99 },
     Interval { earliest: 39, latest: 39 },
@@ -45,13 +47,13 @@ test "each exact event in a column adds to its tick, and the smear around them d
 
 test "a vague event isn't exact, even if just an instant of it is in the window" {
   window = Interval { earliest: 30, latest: each(30, 31, 99) }
-  lane = Lane.of(tens, window, "web", [Interval { earliest: 0, latest: each(30, 31, 60) }])
+  lane = lane_of(window, [Interval { earliest: 0, latest: each(30, 31, 60) }])
   expect lane.exact_ink == List.filled(600, 0)
 }
 
 test "an exact event outside the window isn't drawn, even in a column that the window touches" {
   events = [5, 34, 35, 55, 56].map(at => Interval { earliest: at, latest: at })
-  lane = Lane.of(tens, Interval { earliest: 35, latest: 55 }, "web", events)
+  lane = lane_of(Interval { earliest: 35, latest: 55 }, events)
   expect lane.ink[..7] == [0, 0, 0, ink.per_event, 0, ink.per_event, 0]
   expect lane.exact_ink == lane.ink
 }

@@ -12,7 +12,7 @@ pub fn of_events(axis: Axis, window: Interval, events: [Interval]) -> List<Int> 
   claim result.sum() == events.sum(event => Parts.of(window, event).inside)
   claim every column, units in result { units == total_in(axis, window, events, column) }
   claim every column, units in result {
-    units == 0 or any event in events { may_ink(axis, window, event, column) }
+    units == 0 or any event in events { is_possible_in(axis, window, event, column) }
   }
 
   var columns = List.filled(axis.width, 0)
@@ -33,7 +33,7 @@ fn add_event(edit columns: List<Int>, axis: Axis, window: Interval, event: Inter
 
   // No ink lands outside the interval or the window, and none is taken from another event.
   claim every column, units in columns {
-    if may_ink(axis, window, event, column) {
+    if is_possible_in(axis, window, event, column) {
       units >= (old columns)[column]
     } else {
       units == (old columns)[column]
@@ -42,7 +42,7 @@ fn add_event(edit columns: List<Int>, axis: Axis, window: Interval, event: Inter
 
   // An exact event's ink is all in the column that holds its time.
   claim every column, units in columns {
-    if event.earliest == event.latest and may_ink(axis, window, event, column) {
+    if event.earliest == event.latest and is_possible_in(axis, window, event, column) {
       units == (old columns)[column] + per_event
     }
   }
@@ -101,26 +101,6 @@ fn phase_of(window: Interval, event: Interval, place: Int) -> Phase {
   u16((u32.wrap(place) *% golden_ratio) >> 16)
 }
 
-// Returns whether any of a lane's events can have happened in each column, within the window. The
-// ink doesn't tell, since a share may round to nothing.
-pub fn possible_columns(axis: Axis, window: Interval, events: [Interval]) -> List<Bool> {
-  require axis.covers(window)
-  claim result.size == axis.width
-  claim every column, is_possible in result {
-    is_possible == any event in events { may_ink(axis, window, event, column) }
-  }
-
-  var columns = List.filled(axis.width, false)
-  for event in events {
-    if not window.meets(event) { continue }
-
-    shown = window.overlap(event)
-    columns[axis.column_of(shown.earliest)..axis.column_of(shown.latest) + 1].fill(true)
-  }
-
-  columns
-}
-
 // The terms of the claims. They say again what the code does, and are kept apart to check it.
 
 // The ink that a lane's events leave in a column.
@@ -153,15 +133,16 @@ spec fn ink_before(total: Units, weights: [Weight], phase: Phase, index: Int) ->
   (total * weights[..index].sum() + weights.sum() * phase / 65_536) / weights.sum()
 }
 
-// Whether a column holds any time that's in both the window and the event's interval.
-pub spec fn may_ink(axis: Axis, window: Interval, event: Interval, column: Int) -> Bool {
+// Whether an event can have happened in a column, within the window. That is, the column holds a
+// time that's in both the window and the event's interval.
+pub spec fn is_possible_in(axis: Axis, window: Interval, event: Interval, column: Int) -> Bool {
   earliest = max(window.earliest, event.earliest)
   latest = min(window.latest, event.latest)
   earliest <= latest and axis.overlaps(column, earliest, latest)
 }
 
 pub spec fn is_exactly_in(axis: Axis, window: Interval, event: Interval, column: Int) -> Bool {
-  event.earliest == event.latest and may_ink(axis, window, event, column)
+  event.earliest == event.latest and is_possible_in(axis, window, event, column)
 }
 
 // The proofs
@@ -181,12 +162,12 @@ pub proof fn each_event_has_its_own_ink(
 
   // None of it is outside the interval, or the window.
   claim every column in 0..axis.width {
-    may_ink(axis, window, event, column) or share(axis, window, event, phase, column) == 0
+    is_possible_in(axis, window, event, column) or share(axis, window, event, phase, column) == 0
   }
 
   // An exact event's is all in the column that holds its time.
   claim every column in 0..axis.width {
-    if event.earliest == event.latest and may_ink(axis, window, event, column) {
+    if event.earliest == event.latest and is_possible_in(axis, window, event, column) {
       share(axis, window, event, phase, column) == per_event
     }
   }
