@@ -31,9 +31,7 @@ interval includes both of its ends, and a pixel is inside it if it holds any tim
   `--lane` names is first named by its first row, whatever its events' times are.
 - A header's names may be in any order and case. It can't repeat `service`, `earliest` or `latest`,
   but may repeat any other name.
-- A stray quote, an unquoted comma or a byte that isn't UTF-8 is refused with its line. But two
-  quotes that pair up across rows are valid CSV, and make one cell, so the rows between them aren't
-  events.
+- A stray quote, an unquoted comma or a byte that isn't UTF-8 is refused with its line.
 - Spaces around a service's name are dropped, in a row, `--lane` or `--shift`. Names that differ in
   any other way, even in case, are different services.
 - Times in a row, `--from` or `--to` are kept to the nanosecond, and finer digits are dropped. An
@@ -51,10 +49,9 @@ interval includes both of its ends, and a pixel is inside it if it holds any tim
 - An instant holds none of a vague event's ink. So an event that only touches the window, or a
   window of one instant, adds to `possible` and not to `inside`. It's drawn as one column of the
   faintest color.
-- A smear is cut at the window's edge, even where the axis runs on past it, and even if a shift took
-  it there or out of the years 0 to 9999. It keeps its strength up to that edge, and takes no longer
-  to draw than one that just fills the window. Which columns get its odd units depends on its place
-  in its lane, so that those of many events don't pile up.
+- A smear that the window cuts keeps its strength up to the edge, and takes no longer to draw than
+  one that just fills the window. What's cut off is counted, even if a shift took it out of the
+  years 0 to 9999.
 - In `--shift`, the service's name is what comes before the last `=`, and its lane may be blank. The
   seconds have no spaces or exponent, and a point needs a digit on each side. A shift of zero is
   checked like any other, and gets no label.
@@ -64,11 +61,7 @@ interval includes both of its ends, and a pixel is inside it if it holds any tim
   by `--lane` and has no events gets a blank lane.
 - A gradient fades in over the first third of its interval, and out over the last third. Its ends
   have the key's faintest color.
-- A tick reaches above and below its lane's band. Its ends have the color of its exact events alone,
-  and the band that of all the ink. A vague event that fits in one pixel is as dark as a tick, and
-  only shorter.
-- Color follows a logarithmic scale that all lanes share. The darkest color stands for the fullest
-  column that's drawn, or for one event if that's more.
+- A tick's ends have the color of its exact events alone, and the band that of all the ink.
 - The title gives the window, and a note explains the figures, just if `--from` or `--to` is given
   or a shift takes some of an event outside the window. A lane has a figure on each side that any of
   its events reaches, even if it's 0.00.
@@ -78,10 +71,9 @@ interval includes both of its ends, and a pixel is inside it if it holds any tim
 - A character that isn't printable ASCII is drawn as its code, such as `<U+00E9>`.
 
 ### Output and refusals
-- `--counts` writes a name as it was read, even to a terminal, and quotes it only if it holds a
-  comma, a quote, a line feed or a carriage return.
+- `--counts` quotes a name only if it holds a comma, a quote, a line feed or a carriage return.
 - `/dev/null` is the one device that `--out` may name.
-- No output is written to a file that's an input, whether the files are named or redirected.
+- An input is safe from being written over whether it and the output are named or redirected.
 - The check for a log at `--out` follows links, and `/dev/stdout` if that's redirected to a file. A
   header with no rows counts as a log.
 - A run that fails leaves the file at `--out` as it was.
