@@ -1,4 +1,4 @@
-// The shape of an event's gradient. It only proposes weights, and ink.stet shares out the ink by
+// The shape of an event's gradient. It only proposes weights, and shares.stet shares out the ink by
 // them, so no rounding here can lose any ink or spill it.
 import shading { smoothstep }
 import ./axis { Axis }
