@@ -267,14 +267,14 @@ const seconds_in_india = [
 ]
 
 // `elapsed` is the milliseconds that have really passed since the first of those began.
-fn timestamp(elapsed: Int, is_utc: Bool) -> Text {
+fn near_leap(elapsed: Int, is_utc: Bool) -> Text {
   (whole, zone) = if is_utc { (seconds_in_utc, "Z") } else { (seconds_in_india, "+05:30") }
   "{whole[elapsed / 1000]}.{(elapsed % 1000).zero_pad(3)}{zone}"
 }
 
 test "around a leap second, an event keeps its direction, its length and its other times" {
   (from, to) = (each(0..5) * 1000 + each(0, 600, 999), each(0..5) * 1000 + each(0, 600, 999))
-  text = "{header}web,{timestamp(from, each(true, false))},{timestamp(to, each(true, false))}"
+  text = "{header}web,{near_leap(from, each(true, false))},{near_leap(to, each(true, false))}"
   if from > to {
     expect read(text) fails Mistake { line: 2, problem: :backward }
     return
